@@ -1,0 +1,34 @@
+// These tests run the real main on a simulated machine.
+import server/scenarios { CommandResult, run_command }
+
+const dash = """
+  size 48 24
+  warmth 70
+  brush 8
+  dip 0
+  stroke
+    0.1 8 12 0.5
+    0.5 40 12 1
+  """
+
+fn with_tool(scene: fn()) {
+  scenarios.run(main, autostart: false, files: [("dash", dash), ("bad", "\nwarmth 900")], scene)
+}
+
+test "reads a script" with scenarios {
+  with_tool(() => {
+    expect run_command("dash") == CommandResult { stdout: "1 stroke\n" }
+  })
+}
+
+test "a script that's wrong or missing is reported" with scenarios {
+  with_tool(() => {
+    expect run_command("bad") == CommandResult {
+      exit_code: 1,
+      stderr: "water-writing: line 2: warmth must be a whole number from 0 to 70\n",
+    }
+
+    expect run_command("x")
+      == CommandResult { exit_code: 2, stderr: "water-writing: \"x\": no such file or folder\n" }
+  })
+}

@@ -1,0 +1,133 @@
+// Reads the calligrapher's script: her stone, her brush, her dips and her strokes.
+
+pub const max_side = 8192
+pub const max_seconds = 86_400
+
+pub type Side = Int where 1 <= it <= max_side   // in pixels
+pub type Porosity = Int where 0 <= it <= 100    // from glazed tile to soft sandstone
+pub type Warmth = Int where 0 <= it <= 70       // in degrees Celsius
+pub type BrushWidth = Int where 1 <= it <= 500  // in pixels, at full pressure
+pub type BristleCount = Int where 1 <= it <= 100_000
+pub type Reach = Int where 1 <= it <= 1_000_000  // about how many pixels of stroke a dip lasts
+
+// The time is in seconds, the place is in pixels from the top left, and pressure is from 0 to 1.
+pub data Point { time: F64, x: F64, y: F64, pressure: F64 }
+
+pub data Script {
+  width: Side = 960,
+  height: Side = 540,
+  porosity: Porosity = 50,
+  warmth: Warmth = 30,
+  seed: Int = 1,
+  brush_width: BrushWidth = 40,
+  bristles: BristleCount? = none,
+  reach: Reach? = none,
+  dips: List<F64> = [],
+  strokes: List<List<Point>> = [],
+}
+
+pub data Mistake { line: Int, message: Text }
+
+// A mistake in the line that's being read.
+data Problem { message: Text }
+
+pub fn parse(text: Str) -> Script {
+  var script = Script {}, settings_seen = Set<Text>(), stroke_line = 0
+  for index, line in text.trim_prefix("\u{feff}").lines() {
+    words = line.cut('#').0.words().list()
+    if words.is_empty() { continue }
+
+    if words == ["stroke"] {
+      script.check_last_stroke(stroke_line)
+      script.strokes.push([])
+      stroke_line = index + 1
+    } else {
+      script.read_line(words, edit settings_seen) catch problem {
+        fail Mistake { line: index + 1, message: problem.message }
+      }
+    }
+  }
+
+  script.check_last_stroke(stroke_line)
+  script
+}
+
+fn Script.check_last_stroke(self, line: Int) {
+  if @strokes.last() is some(stroke) and stroke.size < 2 {
+    fail Mistake { line, message: "a stroke needs two points; for a dot, give one place twice" }
+  }
+}
+
+fn Script.read_line(edit self, words: [Str], edit settings_seen: Set<Text>) {
+  match words {
+    ["dip", time] => @dips.push(number(time, "a time", max_seconds))
+    ["dip", ..] => fail Problem { message: "expected dip TIME" }
+    [first, ..] if first.to_float() is not none => @read_point(words)
+    else => {
+      @read_setting(words)
+      name = words[0]
+      if settings_seen.has(name) { fail Problem { message: "{name} is given twice" } }
+      if not @strokes.is_empty() {
+        fail Problem { message: "{name} must come before the strokes" }
+      }
+
+      settings_seen.add(name)
+    }
+  }
+}
+
+fn Script.read_setting(edit self, words: [Str]) {
+  match words {
+    ["size", width, height] => {
+      @width = whole(width, "the width", 1, max_side)
+      @height = whole(height, "the height", 1, max_side)
+    }
+    ["porosity", value] => @porosity = whole(value, "porosity", 0, 100)
+    ["warmth", value] => @warmth = whole(value, "warmth", 0, 70)
+    ["seed", value] => @seed = whole(value, "the seed", 0, Int.max_value())
+    ["brush", value] => @brush_width = whole(value, "the brush's width", 1, 500)
+    ["bristles", value] => @bristles = whole(value, "the number of bristles", 1, 100_000)
+    ["reach", value] => @reach = whole(value, "reach", 1, 1_000_000)
+    else => fail Problem {
+      message: "expected size WIDTH HEIGHT, porosity N, warmth N, seed N, brush N, bristles N, "
+        + "reach N, dip TIME, stroke or a point",
+    }
+  }
+}
+
+fn Script.read_point(edit self, words: [Str]) {
+  [time, x, y, pressure] = words else fail Problem { message: "expected TIME X Y PRESSURE" }
+  point = Point {
+    time: number(time, "a time", max_seconds),
+    x: number(x, "x", @width),
+    y: number(y, "y", @height),
+    pressure: number(pressure, "pressure", 1),
+  }
+
+  if @strokes.is_empty() {
+    fail Problem { message: "a point needs a stroke line above it" }
+  }
+
+  current = @strokes.size - 1
+  if @strokes[current].last() is some(previous) {
+    if point.time <= previous.time {
+      fail Problem { message: "a point must be later than the one before it" }
+    }
+  } else if current > 0 and @strokes[current - 1].last() is some(end) and point.time < end.time {
+    fail Problem { message: "a stroke can't begin until the one before it has ended" }
+  }
+
+  @strokes[current].push(point)
+}
+
+fn whole(word: Str, name: Str, low: Int, high: Int) -> Int {
+  claim if succeeds { low <= result <= high }
+
+  if word.to_int() is some(value) and low <= value <= high { return value }
+  fail Problem { message: "{name} must be a whole number from {low} to {high}" }
+}
+
+fn number(word: Str, name: Str, high: Int) -> F64 {
+  if word.to_float() is some(value) and 0.0 <= value <= F64(high) { return value }
+  fail Problem { message: "{name} must be a number from 0 to {high}" }
+}

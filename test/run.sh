@@ -1,0 +1,7 @@
+#!/bin/sh
+# Tries the built program, $PROGRAM, in an empty folder.
+set -eu
+
+printf 'dip 0\nstroke\n0 1 1 1\n1 9 9 1\n' > dash.txt
+"$PROGRAM" dash.txt | grep -q '1 stroke'
+"$PROGRAM" --help | grep -q usage
