@@ -3,5 +3,6 @@
 set -eu
 
 printf 'dip 0\nstroke\n0 1 1 1\n1 9 9 1\n' > dash.txt
-"$PROGRAM" dash.txt | grep -q '1 stroke'
+"$PROGRAM" dash.txt out
+test -s out/frame-0000.ppm
 "$PROGRAM" --help | grep -q usage
