@@ -1,0 +1,134 @@
+// The water on the paving, in whole units, and how it soaks in and dries.
+import ./paving { Grain }
+
+// A pixel that holds this much water looks wet.
+pub const visible_water = 6000
+
+// The water at one pixel. The film lies on the surface, and the rest has soaked into the pores.
+pub data Spot { film: Size = 0, soaked: Size = 0 }
+
+pub fn Spot.water(self) -> Int { @film + @soaked }
+
+pub fn Spot.is_visibly_wet(self) -> Bool {
+  claim result == (@film + @soaked >= 6000)
+
+  @water() >= visible_water
+}
+
+// Most of the stone is dry most of the time, so its pixels are grouped in runs, and the dry runs
+// are skipped.
+const run_size = 32
+
+pub type Stone {
+  pub readonly width: Size,
+  pub readonly height: Size,
+  pub readonly grains: List<Grain>,
+  pub readonly spots: List<Spot>,
+  pub readonly water: Int = 0,
+  pub readonly wet_pixels: Int = 0,
+  is_run_damp: List<Bool>,
+}
+  claim @spots.size == @grains.size
+  claim @water == @spots.sum(spot => spot.water())
+  claim @wet_pixels == @spots.count(spot => spot.is_visibly_wet())
+  claim @is_run_damp.size == @spots.size / run_size + 1
+  claim every at, spot in @spots {
+    if spot.water() > 0 { @is_run_damp[at / run_size] }
+  }
+
+pub fn Stone.new(width: Size, height: Size, take grains: List<Grain>) -> Stone {
+  require grains.size == width * height
+  claim result.water == 0
+
+  spots = List.filled(grains.size, Spot {})
+  Stone {
+    width,
+    height,
+    is_run_damp: List.filled(grains.size / run_size + 1, false),
+    grains,
+    spots,
+  }
+}
+
+// Returns the pixel's place in `spots`, or none if it's off the stone.
+pub fn Stone.pixel_at(self, x: F64, y: F64) -> Size? {
+  column = try x.floor().to_int()
+  row = try y.floor().to_int()
+  if 0 <= column < @width and 0 <= row < @height { row * @width + column } else { none }
+}
+
+pub fn Stone.pour(edit self, at: Size, amount: Size) {
+  claim @water == old @water + amount
+  claim if amount == 0 { @spots == old @spots }
+
+  @put(at, Spot { ..@spots[at], film: @spots[at].film + amount })
+}
+
+// Lets water soak in and evaporate for one step of time. Returns how much went to the air.
+pub fn Stone.dry(edit self) -> Int {
+  claim @water + result == old @water
+  claim result >= 0
+
+  // Wet stone never stops drying.
+  claim if old @water > 0 { result >= 1 }
+
+  before = @water
+  for run in 0..@is_run_damp.size {
+    invariant @water < before or (@water == before and @is_dry_before(run * run_size))
+
+    if @is_run_damp[run] { @dry_run(run) }
+  }
+
+  before - @water
+}
+
+spec fn Stone.is_dry_before(self, end: Int) -> Bool {
+  every at, spot in @spots {
+    if at < end { spot.water() == 0 }
+  }
+}
+
+fn Stone.dry_run(edit self, run: Size) {
+  claim @water <= old @water
+  claim if @water == old @water and (old self).is_dry_before(run * run_size) {
+    @is_dry_before((run + 1) * run_size)
+  }
+
+  start = run * run_size
+  end = min(start + run_size, @spots.size)
+  var is_damp = false
+  for at in start..end {
+    spot = evaporated(soaked_in(@spots[at], @grains[at]), @grains[at])
+    @put(at, spot)
+    if spot.water() > 0 { is_damp = true }
+  }
+
+  @is_run_damp[run] = is_damp
+}
+
+fn soaked_in(spot: Spot, grain: Grain) -> Spot {
+  claim result.water() == spot.water()
+
+  room = max(Int(grain.pores) - spot.soaked, 0)
+  amount = min(min(spot.film, Int(grain.thirst)), room)
+  Spot { film: spot.film - amount, soaked: spot.soaked + amount }
+}
+
+// The film goes first, and shelters the pores until it has gone.
+fn evaporated(spot: Spot, grain: Grain) -> Spot {
+  claim result.water() == max(spot.water() - grain.drying, 0)
+
+  from_film = min(spot.film, Int(grain.drying))
+  from_pores = min(spot.soaked, Int(grain.drying) - from_film)
+  Spot { film: spot.film - from_film, soaked: spot.soaked - from_pores }
+}
+
+// Every change to a spot goes through here, to keep the totals right.
+fn Stone.put(edit self, at: Size, spot: Spot) {
+  before = @spots[at]
+  @spots[at] = spot
+  @water += spot.water() - before.water()
+  if before.is_visibly_wet() { @wet_pixels -= 1 }
+  if spot.is_visibly_wet() { @wet_pixels += 1 }
+  if spot.water() > 0 { @is_run_damp[at / run_size] = true }
+}
