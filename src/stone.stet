@@ -1,4 +1,4 @@
-// The water on the paving, in whole units, and how it soaks in and dries.
+// The water on the paving, in whole units, and how it soaks in, seeps, pools and dries.
 import ./paving { Grain }
 
 // A pixel that holds this much water looks wet.
@@ -27,6 +27,7 @@ pub type Stone {
   pub readonly water: Int = 0,
   pub readonly wet_pixels: Int = 0,
   is_run_damp: List<Bool>,
+  spreads_backward: Bool = false,
 }
   claim @spots.size == @grains.size
   claim @water == @spots.sum(spot => spot.water())
@@ -121,6 +122,81 @@ fn evaporated(spot: Spot, grain: Grain) -> Spot {
   from_film = min(spot.film, Int(grain.drying))
   from_pores = min(spot.soaked, Int(grain.drying) - from_film)
   Spot { film: spot.film - from_film, soaked: spot.soaked - from_pores }
+}
+
+// Lets water run over the surface and seep through the pores for one step of time.
+pub fn Stone.spread(edit self) {
+  claim @water == old @water
+
+  // Water moves a little more readily with the sweep than against it, so the sweeps alternate.
+  @spreads_backward = not @spreads_backward
+  runs = @is_run_damp.size
+  for index in 0..runs {
+    run = if @spreads_backward { runs - 1 - index } else { index }
+    if @is_run_damp[run] { @spread_run(run) }
+  }
+}
+
+fn Stone.spread_run(edit self, run: Size) {
+  claim @water == old @water
+
+  start = run * run_size
+  end = min(start + run_size, @spots.size)
+  for index in start..end {
+    @spread_from(if @spreads_backward { start + end - 1 - index } else { index })
+  }
+}
+
+fn Stone.spread_from(edit self, at: Size) {
+  claim @water == old @water
+
+  spot = @spots[at]
+  if spot.film <= clinging_film and spot.soaked <= seep_threshold { return }
+
+  // Each share comes from what the pixel began with, so that no side is served first.
+  column = at % @width
+  if column > 0 { @share(spot, at, at - 1) }
+  if column + 1 < @width { @share(spot, at, at + 1) }
+  if at >= @width { @share(spot, at, at - @width) }
+  if at + @width < @spots.size { @share(spot, at, at + @width) }
+}
+
+fn Stone.share(edit self, source: Spot, from: Size, to: Size) {
+  claim @water == old @water
+
+  film = runoff(source, @grains[from], @spots[to], @grains[to])
+  soaked = seepage(source, @spots[to], @grains[to])
+  if film == 0 and soaked == 0 { return }
+  @put(from, Spot { film: @spots[from].film - film, soaked: @spots[from].soaked - soaked })
+  @put(to, Spot { film: @spots[to].film + film, soaked: @spots[to].soaked + soaked })
+}
+
+// A film this thin clings where it is.
+const clinging_film = 20_000
+
+// Surface tension holds back a step this high at the edge of a puddle.
+const meniscus = 90_000
+
+// How much of the film runs to a neighbor whose water level is lower.
+fn runoff(from: Spot, from_grain: Grain, to: Spot, to_grain: Grain) -> Size {
+  // So there's always enough for four neighbors.
+  claim 4 * result <= from.film
+
+  edge = if to.film == 0 and to.soaked < visible_water { meniscus } else { 0 }
+  drop = (from.film + from_grain.floor) - (to.film + to_grain.floor) - edge
+  max(min(drop, from.film - clinging_film), 0) / 6
+}
+
+// Pores draw water only from a neighbor that's wetter by this much. That keeps a stain's edge
+// crisp, and lets the streaks of a tired brush stay apart.
+const seep_threshold = 7000
+
+// How much seeps into a neighbor's pores.
+fn seepage(from: Spot, to: Spot, to_grain: Grain) -> Size {
+  claim 4 * result <= from.soaked
+
+  pull = max(from.soaked - to.soaked - seep_threshold, 0)
+  min(pull * to_grain.wick / 1024, max(Int(to_grain.pores) - to.soaked, 0))
 }
 
 // Every change to a spot goes through here, to keep the totals right.

@@ -1,4 +1,5 @@
 import ./paving { Color }
+import ./script
 
 const plain = Grain {
   floor: 0,
@@ -43,4 +44,58 @@ test "the last drop dries" {
   var stone = even_stone(40, 2)
   stone.pour(each(0, 31, 32, 79), 250)
   expect [stone.dry(), stone.dry(), stone.dry(), stone.dry()] == [100, 100, 50, 0]
+}
+
+fn Stone.wait(edit self, steps: Int) {
+  for _ in 0..steps {
+    @spread()
+    _ = @dry()
+  }
+}
+
+test "a wet spot seeps outward, evenly on every side" {
+  var stone = even_stone(21, 21, Grain { ..plain, thirst: 60_000, drying: 1 })
+  for row in 8..=12 {
+    for column in 8..=12 { stone.pour(row * 21 + column, 50_000) }
+  }
+
+  stone.wait(200)
+  expect stone.spots.all(spot => spot.film == 0)
+  sides = [7 * 21 + 10, 13 * 21 + 10, 10 * 21 + 7, 10 * 21 + 13].map(at => stone.spots[at].soaked)
+  expect sides.all(side => side >= visible_water and (side - sides[0]).abs() < side / 100)
+  expect stone.spots[0].water() == 0
+}
+
+test "water pools in a hollow" {
+  glazed = Grain { ..plain, pores: 0, drying: 1 }
+  var stone =
+    Stone.new(5, 1, [2, 1, 0, 1, 2].map(level => Grain { ..glazed, floor: u32(level * 90_000) }))
+  for at in 0..5 { stone.pour(at, 40_000) }
+  stone.wait(100)
+  expect stone.spots[2].film > 110_000 and stone.spots[0].film <= clinging_film
+}
+
+test "water doesn't run off one side and onto the other" {
+  var stone = even_stone(30, 3)
+  edge = each(0, 29)
+  stone.pour(30 + edge, 900_000)
+  stone.wait(20)
+  expect stone.spots[30 + edge].water() < 450_000
+  for row in 0..3 { expect stone.spots[row * 30 + 29 - edge].water() == 0 }
+}
+
+test "skipping the dry runs changes nothing" (drops: List<(u8, u16)>, porosity: script.Porosity) {
+  var quick = Stone.new(37, 7, paving.lay(script.Script { width: 37, height: 7, porosity }))
+  var thorough = copy quick
+  for (at, amount) in drops {
+    quick.pour(Int(at), Int(amount) * 20)
+    thorough.pour(Int(at), Int(amount) * 20)
+    for _ in 0..4 {
+      quick.wait(1)
+      for edit is_damp in thorough.is_run_damp { is_damp = true }
+      thorough.wait(1)
+    }
+  }
+
+  expect quick.spots == thorough.spots
 }
