@@ -1,0 +1,79 @@
+import ./paving
+
+const wide = Script { width: 400, height: 60, brush_width: 40, reach: 300 }
+
+fn bare_stone() -> Stone { Stone.new(wide.width, wide.height, paving.lay(wide)) }
+
+// Draws a level line across the whole stone, and returns the stone.
+fn Brush.draw_line(edit self, pressure: F64, y: F64 = 30.0) -> Stone {
+  var stone = bare_stone()
+  for x in 0..400 {
+    @drag(edit stone, Dab { x: F64(x), y, pressure, travel: 1.0, seconds: 0.002 })
+  }
+
+  stone
+}
+
+fn dipped() -> Brush {
+  var brush = Brush.new(wide)
+  _ = brush.dip()
+  brush
+}
+
+// The widths of the wet streaks that cross a column.
+fn streaks(stone: Stone, column: Int) -> List<Int> {
+  marks = List.filled_by(60, row => stone.spots[row * 400 + column].is_visibly_wet())
+  marks.split_where(is_wet => not is_wet).map(streak => streak.size).filter(size => size > 0)
+}
+
+test "a brush that was never dipped leaves no mark" {
+  var brush = Brush.new(wide)
+  expect brush.draw_line(1.0).spots == bare_stone().spots
+}
+
+test "a brush with no pressure leaves no mark" {
+  var brush = dipped()
+  expect brush.draw_line(0.0).water == 0
+}
+
+test "one wet bristle among dry ones leaves a single hairline" {
+  var brush = Brush.new(wide)
+  brush.loads[200] = brush.bristles[200].capacity
+  stone = brush.draw_line(1.0)
+  expect streaks(stone, 40) == [1]
+  expect stone.water == brush.bristles[200].capacity - brush.water()
+}
+
+test "a full brush is solid, a tiring one splits into streaks, and a spent one leaves nothing" {
+  var brush = dipped()
+  stone = brush.draw_line(1.0)
+  expect streaks(stone, 40) is [width] and 38 <= width <= 46
+  expect streaks(stone, 290).size >= 3
+  _ = brush.draw_line(1.0)
+  expect brush.draw_line(1.0).water == 0
+}
+
+test "half the pressure makes a line half as wide" {
+  var brush = dipped()
+  expect streaks(brush.draw_line(0.5), 40) is [width] and 18 <= width <= 24
+}
+
+test "a second dip takes only what the brush has lost" {
+  var brush = dipped()
+  expect brush.dip() == 0
+  stone = brush.draw_line(0.7, y: each(30.0, 0.0, 60.0))
+  expect stone.water > 0 and brush.dip() == stone.water
+}
+
+test "the smallest and largest brushes work" {
+  var stone = bare_stone()
+  var brush = Brush.new(Script {
+    brush_width: each(1, 500),
+    bristles: each(1, 100_000),
+    reach: each(1, 1_000_000),
+  })
+
+  taken = brush.dip()
+  brush.drag(edit stone, Dab { x: 200.0, y: 30.0, pressure: 1.0, travel: 0.5, seconds: 0.01 })
+  expect taken > 0 and brush.water() + stone.water == taken
+}
