@@ -1,0 +1,110 @@
+// The calligrapher's hand: turns her timed points into smooth curves, and says what she does when.
+import vectors { Vec2, vec2 }
+import ./brush { Dab }
+import ./script { Point, Script }
+
+pub type Action = dip | drag(Dab)
+
+// Both lists are in order of time.
+pub type Hand { curves: List<Curve>, dips: List<F64> }
+
+// The way from one point of a stroke to the next, as a cubic with these tangents.
+data Curve { from: Point, to: Point, leaving: Vec2<F64>, arriving: Vec2<F64> }
+
+pub fn Hand.new(script: Script) -> Hand {
+  Hand {
+    curves: script.strokes.flat_map(stroke => curves_through(stroke)),
+    dips: script.dips.sorted_by(time => time),
+  }
+}
+
+// The time of the last dip or the last point, whichever is later.
+pub fn Hand.finish_time(self) -> F64 {
+  max(@curves.last()?.to.time else 0.0, @dips.last() else 0.0)
+}
+
+// What she does from `start` until just before `end`, in order.
+pub fn Hand.actions(self, start: F64, end: F64) -> List<Action> {
+  var actions = List<Action>(), now = start
+  for dip in @dips[@dips.partition_point(time => time < start)..] {
+    if dip >= end { break }
+    @add_drags(edit actions, now, dip)
+    actions.push(:dip)
+    now = dip
+  }
+
+  @add_drags(edit actions, now, end)
+  actions
+}
+
+// Dabs are this many pixels apart at most, so that a bristle leaves an unbroken line.
+const longest_dab = 0.7
+
+fn Hand.add_drags(self, edit actions: List<Action>, start: F64, end: F64) {
+  for curve in @curves[@curves.partition_point(each => each.to.time <= start)..] {
+    if curve.from.time >= end { break }
+    if start < end {
+      curve.add_drags(edit actions, curve.progress(start), curve.progress(end))
+    }
+  }
+}
+
+// Covers the part of the curve from `first` to `last`, where the whole is 0 to 1.
+fn Curve.add_drags(self, edit actions: List<Action>, first: F64, last: F64) {
+  // No part of the curve goes twice as fast as a straight line would.
+  most_travel = 2.0 * (place_of(@to) - place_of(@from)).length() * (last - first)
+  count = 1 + ((most_travel / longest_dab).to_int() else panic("a script's numbers are finite"))
+  stride = (last - first) / F64(count)
+  for index in 0..count {
+    begin = first + stride * F64(index)
+    middle = begin + stride / 2.0
+    place = @place(middle)
+    actions.push(:drag(Dab {
+      x: place.x,
+      y: place.y,
+      pressure: @from.pressure + (@to.pressure - @from.pressure) * middle,
+      travel: (@place(begin + stride) - @place(begin)).length(),
+      seconds: stride * (@to.time - @from.time),
+    }))
+  }
+}
+
+// 0 until the curve begins, and 1 once it has ended.
+fn Curve.progress(self, time: F64) -> F64 {
+  ((time - @from.time) / (@to.time - @from.time)).clamp(0.0, 1.0)
+}
+
+fn Curve.place(self, progress: F64) -> Vec2<F64> {
+  rest = 1.0 - progress
+  place_of(@from).mix(place_of(@to), progress * progress * (3.0 - 2.0 * progress))
+    + @leaving.scale(progress * rest * rest)
+    - @arriving.scale(progress * progress * rest)
+}
+
+// Each tangent is scaled by its own curve's length, so a short curve after a long one doesn't
+// overshoot, and a place that's given twice is a rest and a sharp corner.
+fn curves_through(points: [Point]) -> List<Curve> {
+  List.filled_by(points.size - 1, index => {
+    length = (place_of(points[index + 1]) - place_of(points[index])).length()
+    Curve {
+      from: points[index],
+      to: points[index + 1],
+      leaving: heading(points, index).scale(length),
+      arriving: heading(points, index + 1).scale(length),
+    }
+  })
+}
+
+// The average of the directions into a point and out of it.
+fn heading(points: [Point], index: Int) -> Vec2<F64> {
+  here = place_of(points[index])
+  before = place_of(points[max(index - 1, 0)])
+  after = place_of(points[min(index + 1, points.size - 1)])
+  match ((here - before).normalize(), (after - here).normalize()) {
+    (some(inward), some(outward)) => inward.mix(outward, 0.5)
+    (some(only), none) | (none, some(only)) => only
+    (none, none) => Vec2.zero()
+  }
+}
+
+fn place_of(point: Point) -> Vec2<F64> { vec2(point.x, point.y) }

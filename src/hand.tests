@@ -1,0 +1,60 @@
+fn hand_of(text: Str) -> Hand { Hand.new(script.parse(text)) }
+
+fn dabs_in(actions: [Action]) -> List<Dab> {
+  actions.filter_map(action => if action is :drag(dab) { dab } else { none })
+}
+
+const line = "stroke\n1 100 50 0\n2 200 50 1\n"
+
+test "nothing happens before a stroke or after it" {
+  hand = hand_of(line)
+  expect hand.actions(0.0, 1.0).is_empty() and hand.actions(2.0, 3.0).is_empty()
+  expect hand.finish_time() == 2.0
+}
+
+test "place and pressure follow the time" {
+  dabs = dabs_in(hand_of(line).actions(1.25, 1.5))
+  expect dabs.all(dab => 125.0 < dab.x < 150.0 and dab.y == 50.0)
+  expect dabs.all(dab => dab.pressure.is_near((dab.x - 100.0) / 100.0, 1e-9))
+  expect dabs.sum(dab => dab.travel).is_near(25.0, 1e-9)
+  expect dabs.sum(dab => dab.seconds).is_near(0.25, 1e-9)
+}
+
+test "the brush is lifted between strokes" {
+  dabs = dabs_in(hand_of("{line}stroke\n2 400 50 1\n3 500 50 1").actions(0.0, 9.0))
+  expect dabs.all(dab => dab.x < 200.0 or dab.x > 400.0)
+}
+
+test "a bend is rounded, unless the brush rests there" {
+  round = dabs_in(hand_of("stroke\n0 0 50 1\n1 50 50 1\n3 50 99 1").actions(0.0, 3.0))
+  sharp = dabs_in(hand_of("stroke\n0 0 50 1\n1 50 50 1\n2 50 50 1\n3 50 99 1").actions(0.0, 3.0))
+  expect round.any(dab => dab.x > 52.0)
+  expect sharp.all(dab => dab.x == 50.0 or dab.y == 50.0)
+}
+
+test "a dip happens once, at its own time, in whatever order it was written" {
+  hand = hand_of("dip 7\ndip 1.5\ndip 1\n{line}")
+  expect hand.actions(0.0, 1.0).is_empty()
+  actions = hand.actions(1.0, 7.0)
+  expect actions[0] == :dip and actions.count(action => action == :dip) == 2
+  second = actions.find_last_where(action => action == :dip) else panic("no dip")
+  expect dabs_in(actions[..second]).all(dab => dab.x < 150.0)
+  expect dabs_in(actions[second..]).all(dab => dab.x > 150.0)
+  expect hand.actions(7.0, 8.0) == [:dip] and hand.finish_time() == 7.0
+}
+
+test "a stroke has no gaps, however fast it is" (places: List<(u8, u8)>, is_quick: Bool) {
+  var text = "stroke\n0 0 0 1\n0.0001 0 0 1"
+  for index, (x, y) in places.first_items(6) {
+    text.add("\n{F64(index + 1) * if is_quick { 0.001 } else { 0.3 }} {x} {y} 1")
+  }
+
+  hand = hand_of(text)
+  var previous = vec2(0.0, 0.0)
+  for step in 0..20 {
+    for dab in dabs_in(hand.actions(F64(step) / 10.0, F64(step + 1) / 10.0)) {
+      expect (vec2(dab.x, dab.y) - previous).length() <= 0.7
+      previous = vec2(dab.x, dab.y)
+    }
+  }
+}
