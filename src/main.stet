@@ -4,6 +4,7 @@ import system
 import ./paving
 import ./picture
 import ./script { Script }
+import ./stone { Stone }
 
 // Pictures water writing on stone as it spreads, pools and dries away.
 data Options {
@@ -23,7 +24,7 @@ fn read_script(path: Path) -> Script {
 
 fn save_frames(writing: Script, folder: Path) {
   io.make_folders(folder)
-  frame = picture.ppm(writing.width, writing.height, paving.lay(writing))
+  frame = picture.ppm(Stone.new(writing.width, writing.height, paving.lay(writing)))
   io.save("{folder}/frame-0000.ppm", frame, durable: false)
 }
 

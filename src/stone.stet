@@ -58,6 +58,9 @@ pub fn Stone.pixel_at(self, x: F64, y: F64) -> Size? {
   if 0 <= column < @width and 0 <= row < @height { row * @width + column } else { none }
 }
 
+// The height of the water's surface, or of the stone where there's no film.
+pub fn Stone.level(self, at: Size) -> Int { @spots[at].film + @grains[at].floor }
+
 pub fn Stone.pour(edit self, at: Size, amount: Size) {
   claim @water == old @water + amount
   claim if amount == 0 { @spots == old @spots }
