@@ -1,18 +1,20 @@
 import cli
 import io
 import system
-import ./paving
 import ./picture
+import ./scene { Scene, steps_per_second }
 import ./script { Script }
-import ./stone { Stone }
 
 // Pictures water writing on stone as it spreads, pools and dries away.
 data Options {
-  script: cli.File,  // the stone, the brush, the dips and the strokes
-  folder: cli.File,  // where to save the pictures
+  script: cli.File,     // the stone, the brush, the dips and the strokes
+  folder: cli.File,     // where to save the pictures
+  fps: FrameRate = 24,  // how many frames to save for each second
 }
 
 Options is cli.Cli { script as "SCRIPT", folder as "FOLDER" }
+
+type FrameRate = Int where 1 <= it <= steps_per_second
 
 // Each case holds the message for the user.
 type Failure = bad_script(Text) | read_failed(Text) | write_failed(Text)
@@ -22,15 +24,23 @@ fn read_script(path: Path) -> Script {
   script.parse(text) catch e { fail Failure.bad_script("line {e.line}: {e.message}") }
 }
 
-fn save_frames(writing: Script, folder: Path) {
+// The last frame is the first one in which everything has dried.
+fn save_frames(writing: Script, fps: FrameRate, folder: Path) {
   io.make_folders(folder)
-  frame = picture.ppm(Stone.new(writing.width, writing.height, paving.lay(writing)))
-  io.save("{folder}/frame-0000.ppm", frame, durable: false)
+  var scene = Scene.new(writing), frame = 0
+  loop {
+    scene.advance_to(frame * steps_per_second / fps)
+    io.save("{folder}/frame-{frame.zero_pad(4)}.ppm", picture.ppm(scene.stone), durable: false)
+    if scene.is_over() { return }
+    frame += 1
+  }
 }
 
 fn run(options: Options) {
   writing = read_script(options.script.path())
-  save_frames(writing, options.folder.path()) catch e { fail Failure.write_failed("{e}") }
+  save_frames(writing, options.fps, options.folder.path()) catch e {
+    fail Failure.write_failed("{e}")
+  }
 }
 
 fn report_error(exit_code: u8, message: Str) -> u8 {

@@ -15,11 +15,29 @@ fn with_tool(scene: fn()) {
   scenarios.run(main, autostart: false, files: [("dash", dash), ("bad", "\nwarmth 900")], scene)
 }
 
-test "saves a picture of the dry stone" with scenarios {
+fn frames_in(folder: Str) -> List<List<u8>> {
+  var frames = List<List<u8>>()
+  while read_file_bytes("{folder}/frame-{frames.size.zero_pad(4)}.ppm") is some(frame) {
+    frames.push(frame)
+  }
+
+  frames
+}
+
+test "the frames go from dry stone, through the writing, to dry stone again" with scenarios {
   with_tool(() => {
-    expect run_command("dash out") == CommandResult {}
-    frame = read_file_bytes("out/frame-0000.ppm") else panic("no frame")
-    expect frame.strip_prefix("P6\n48 24\n255\n")?.size == 48 * 24 * 3
+    expect run_command("dash out --fps 4") == CommandResult {}
+    frames = frames_in("out")
+    expect frames.all(frame => frame.strip_prefix("P6\n48 24\n255\n")?.size == 48 * 24 * 3)
+    expect frames[2] != frames[0] and frames[frames.size - 1] == frames[0]
+  })
+}
+
+test "the frame rate doesn't change what happens" with scenarios {
+  with_tool(() => {
+    _ = run_command("dash slow --fps 2")
+    _ = run_command("dash quick --fps 6")
+    expect frames_in("slow")[1] == frames_in("quick")[3]
   })
 }
 

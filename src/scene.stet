@@ -1,0 +1,64 @@
+// The brush, the stone and the air together, a step of time at a time.
+import ./brush { Brush }
+import ./hand { Action, Hand }
+import ./paving
+import ./script { Script }
+import ./stone { Stone }
+
+pub const steps_per_second = 120
+
+pub fn seconds_at(step: Int) -> F64 { F64(step) / F64(steps_per_second) }
+
+pub type Scene {
+  hand: Hand,
+  pub readonly brush: Brush,
+  pub readonly stone: Stone,
+  pub readonly air: Int = 0,
+  pub readonly dipped: Int = 0,  // all the water that the brush has taken up
+  pub readonly step: Size = 0,
+}
+  // No water goes missing, and none comes from nowhere.
+  claim @dipped == @brush.loads.sum() + @stone.spots.sum(spot => spot.water()) + @air
+  claim @air >= 0
+
+// Everything starts dry.
+pub fn Scene.new(script: Script) -> Scene {
+  claim result.step == 0 and result.dipped == 0
+
+  Scene {
+    hand: Hand.new(script),
+    brush: Brush.new(script),
+    stone: Stone.new(script.width, script.height, paving.lay(script)),
+  }
+}
+
+pub fn Scene.advance(edit self) {
+  claim @step == old @step + 1
+
+  // Water never comes back from the air.
+  claim @air >= old @air
+
+  for action in @hand.actions(seconds_at(@step), seconds_at(@step + 1)) { @perform(action) }
+  @stone.spread()
+  @air += @stone.dry()
+  @step += 1
+}
+
+fn Scene.perform(edit self, action: Action) {
+  match action {
+    :dip => @dipped += @brush.dip()
+    :drag(dab) => @brush.drag(edit @stone, dab)
+  }
+}
+
+pub fn Scene.advance_to(edit self, step: Int) {
+  require step >= @step
+  claim @step == step
+
+  while @step < step { @advance() }
+}
+
+// She has finished, and the last of her writing has dried.
+pub fn Scene.is_over(self) -> Bool {
+  seconds_at(@step) > @hand.finish_time() and @stone.water == 0
+}
