@@ -4,7 +4,7 @@ porosity 50
 warmth 26
 seed 1
 brush 42
-reach 1150
+reach 1000
 
 # Water. Each point is TIME X Y PRESSURE.
 dip 0
@@ -26,6 +26,7 @@ stroke  # across, and down to the left
   1.98 186 246 0.62
   2.10 136 316 0.42
   2.20  70 364 0.04
+dip 2.35
 stroke  # the short slant
   2.50 396 100 0.30
   2.60 408 116 0.80
@@ -54,6 +55,7 @@ stroke  # the long fall to the left
   5.52 652 212 0.66
   5.68 594 296 0.46
   5.80 524 352 0.04
+dip 5.9
 stroke  # the left of the box
   6.05 642 246 0.35
   6.15 656 262 0.68

@@ -25,7 +25,7 @@ pub type Brush {
   claim @loads.size == @bristles.size
 
 // About how many units a full brush leaves on each pixel that it crosses.
-const coat = 150_000.0
+const coat = 130_000.0
 
 // A resting brush gives as much water as it would by traveling this many pixels a second.
 const ooze = 45.0
@@ -41,7 +41,7 @@ pub fn Brush.new(script: Script) -> Brush {
   flow = coat * F64(width) / F64(count)
 
   // A bristle gives less as it tires, so it goes further than its first pixels suggest.
-  capacity = 0.6 * flow * F64(script.reach else (25 * width))
+  capacity = 0.65 * flow * F64(script.reach else (25 * width))
   Brush {
     radius: F64(width) / 2.0,
     flow,
@@ -56,7 +56,7 @@ fn bind_bristles(count: Size, usual_capacity: F64, seed: Int) -> List<Bristle> {
 
   var rng = random.stream(seed, 1), locks = List<(Vec2<F64>, F64)>(), bristles = List<Bristle>()
   for index in 0..lock_count {
-    locks.push((scatter(index, lock_count, edit rng), 0.55 + 0.9 * rng.float()))
+    locks.push((scatter(index, lock_count, edit rng), 0.45 + 1.1 * rng.float()))
   }
 
   for index in 0..count {
@@ -122,7 +122,7 @@ pub fn Brush.drag(edit self, edit stone: Stone, dab: Dab) {
     fullness = F64(@loads[index]) / F64(bristle.capacity)
     offset = bristle.offset(fullness, dab.pressure).scale(@radius)
     at = stone.pixel_at(dab.x + offset.x, dab.y + offset.y) else continue
-    wanted = @flow * (dab.travel + ooze * dab.seconds) * (0.3 + 0.7 * fullness)
+    wanted = @flow * (dab.travel + ooze * dab.seconds) * (0.4 + 0.6 * fullness)
     touch(edit @loads[index], edit stone, at, whole_units(wanted))
   }
 }
@@ -130,7 +130,7 @@ pub fn Brush.drag(edit self, edit stone: Stone, dab: Dab) {
 // Pressure splays the bristles, and as they dry they gather into locks with gaps between.
 fn Bristle.offset(self, fullness: F64, pressure: F64) -> Vec2<F64> {
   thirst = 1.0 - fullness
-  @tip.mix(@lock, 0.8 * thirst * thirst).scale(pressure.sqrt())
+  @tip.mix(@lock, 0.9 * thirst * thirst * (3.0 - 2.0 * thirst)).scale(pressure.sqrt())
 }
 
 // One bristle, which carries `load`, touches one pixel.

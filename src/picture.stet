@@ -40,10 +40,10 @@ spec fn shows(red: u8, green: u8, blue: u8, dry: Color, spot: Spot) -> Bool {
 }
 
 // Stone gets no darker beyond this much water.
-const soaking = 70_000
+const soaking = 56_000
 
 // A film this deep mirrors the sky as much as any can.
-const puddle = 90_000
+const puddle = 60_000
 
 fn wet_color(dry: Color, spot: Spot, sparkle: Share) -> (u8, u8, u8) {
   claim result.0 < dry.red and result.1 < dry.green and result.2 < dry.blue
@@ -52,11 +52,11 @@ fn wet_color(dry: Color, spot: Spot, sparkle: Share) -> (u8, u8, u8) {
   dryness = 256 - share(spot.water() - visible_water, soaking)
   tone = 112 + 116 * dryness * dryness / 65_536
   gloss = share(spot.film, puddle)
-  shine = gloss * sparkle / 400
+  shine = gloss * sparkle / 560
   (
-    dimmed(dry.red, tone - gloss / 8 + shine),
-    dimmed(dry.green, tone - 2 - gloss / 14 + shine),
-    dimmed(dry.blue, tone - 4 + gloss / 64 + shine),
+    dimmed(dry.red, tone - gloss / 14 + shine),
+    dimmed(dry.green, tone - 2 - gloss / 24 + shine),
+    dimmed(dry.blue, tone - 4 + shine),
   )
 }
 
@@ -65,7 +65,7 @@ fn glint(stone: Stone, at: Size) -> Share {
   sunward = at - stone.width - 1
   if sunward < 0 or at % stone.width == 0 { return 0 }
   rise = stone.level(at) - stone.level(sunward)
-  share(rise - 4000, 60_000)
+  share(rise - 2500, 11_000)
 }
 
 // A fraction in 256ths.

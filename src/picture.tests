@@ -10,7 +10,7 @@ test "a PPM has its header, and then each pixel" {
   var stone = gray_stone(2, 1)
   stone.pour(0, 5999)
   stone.pour(1, 6000)
-  expect ppm(stone) == concat(["P6\n2 1\n255\n", [200, 190, 180, 176, 166, 157]])
+  expect ppm(stone) == concat(["P6\n2 1\n255\n", [200, 190, 180, 177, 166, 157]])
 }
 
 test "more water is darker" {

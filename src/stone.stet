@@ -118,13 +118,17 @@ fn soaked_in(spot: Spot, grain: Grain) -> Spot {
   Spot { film: spot.film - amount, soaked: spot.soaked + amount }
 }
 
-// The film goes first, and shelters the pores until it has gone.
+// The film goes first, and shelters the pores until it has gone. The pores then give up their water
+// ever more slowly, so a thin stroke lingers beside a heavy one.
 fn evaporated(spot: Spot, grain: Grain) -> Spot {
-  claim result.water() == max(spot.water() - grain.drying, 0)
+  claim if spot.water() > 0 { result.water() < spot.water() } else { result.water() == 0 }
 
-  from_film = min(spot.film, Int(grain.drying))
-  from_pores = min(spot.soaked, Int(grain.drying) - from_film)
-  Spot { film: spot.film - from_film, soaked: spot.soaked - from_pores }
+  if spot.film > 0 {
+    return Spot { ..spot, film: max(spot.film - grain.drying, 0) }
+  }
+
+  rate = 1 + grain.drying * min(spot.soaked + 16_000, 100_000) / 100_000
+  Spot { soaked: max(spot.soaked - rate, 0) }
 }
 
 // Lets water run over the surface and seep through the pores for one step of time.

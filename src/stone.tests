@@ -40,10 +40,11 @@ test "water soaks in until the pores are full, and the film dries first" {
   expect stone.spots[0] == Spot { film: 30_000, soaked: 50_000 }
 }
 
-test "the last drop dries" {
+test "the last drop soaks in, and dries slowly" {
   var stone = even_stone(40, 2)
   stone.pour(each(0, 31, 32, 79), 250)
-  expect [stone.dry(), stone.dry(), stone.dry(), stone.dry()] == [100, 100, 50, 0]
+  for _ in 0..14 { expect stone.dry() == 17 }
+  expect [stone.dry(), stone.dry()] == [12, 0]
 }
 
 fn Stone.wait(edit self, steps: Int) {
