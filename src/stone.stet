@@ -102,6 +102,7 @@ fn Stone.dry_run(edit self, run: Size) {
   end = min(start + run_size, @spots.size)
   var is_damp = false
   for at in start..end {
+    if @spots[at].water() == 0 { continue }
     spot = evaporated(soaked_in(@spots[at], @grains[at]), @grains[at])
     @put(at, spot)
     if spot.water() > 0 { is_damp = true }
@@ -168,8 +169,11 @@ fn Stone.spread_from(edit self, at: Size) {
   if at + @width < @spots.size { @share(spot, at, at + @width) }
 }
 
-fn Stone.share(edit self, source: Spot, from: Size, to: Size) {
+inline fn Stone.share(edit self, source: Spot, from: Size, to: Size) {
   claim @water == old @water
+
+  // Most of a stain has settled, and this is the quick way to see it.
+  if source.film <= clinging_film and source.soaked - @spots[to].soaked <= seep_threshold { return }
 
   film = runoff(source, @grains[from], @spots[to], @grains[to])
   soaked = seepage(source, @spots[to], @grains[to])
@@ -207,7 +211,7 @@ fn seepage(from: Spot, to: Spot, to_grain: Grain) -> Size {
 }
 
 // Every change to a spot goes through here, to keep the totals right.
-fn Stone.put(edit self, at: Size, spot: Spot) {
+inline fn Stone.put(edit self, at: Size, spot: Spot) {
   before = @spots[at]
   @spots[at] = spot
   @water += spot.water() - before.water()
