@@ -24,7 +24,7 @@ fn read_script(path: Path) -> Script {
   script.parse(text) catch e { fail Failure.bad_script("line {e.line}: {e.message}") }
 }
 
-// The last frame is the first one in which everything has dried.
+// The last frame is the first one in which the writing has all gone.
 fn save_frames(writing: Script, fps: FrameRate, folder: Path) {
   io.make_folders(folder)
   var scene = Scene.new(writing), frame = 0

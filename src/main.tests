@@ -30,6 +30,7 @@ test "the frames go from dry stone, through the writing, to dry stone again" wit
     frames = frames_in("out")
     expect frames.all(frame => frame.strip_prefix("P6\n48 24\n255\n")?.size == 48 * 24 * 3)
     expect frames[2] != frames[0] and frames[frames.size - 1] == frames[0]
+    expect frames[frames.size - 2] != frames[0]
   })
 }
 

@@ -58,7 +58,8 @@ pub fn Scene.advance_to(edit self, step: Int) {
   while @step < step { @advance() }
 }
 
-// She has finished, and the last of her writing has dried.
+// She has finished, and none of her writing shows. The damp that's left is too faint to spread, so
+// it can't show again.
 pub fn Scene.is_over(self) -> Bool {
-  seconds_at(@step) > @hand.finish_time() and @stone.water == 0
+  seconds_at(@step) > @hand.finish_time() and @stone.wet_pixels == 0
 }

@@ -40,7 +40,7 @@ test "a dry spell doesn't end the scene while there's more to write" {
 
 type Tenths = Int where 0 <= it <= 10
 
-test "all the water ends up in the brush or the air" (
+test "once it's over nothing shows again, and the water ends up in the brush or the air" (
   points: List<(Tenths, Tenths, Tenths)>,
   dips: List<Tenths>,
   porosity: script.Porosity,
@@ -54,6 +54,11 @@ test "all the water ends up in the brush or the air" (
   for dip in dips { text.add("\ndip {F64(dip) / 10.0}") }
   var scene = Scene.new(script.parse(text))
   while not scene.is_over() { scene.advance() }
+  while scene.stone.water > 0 {
+    scene.advance()
+    expect scene.stone.wet_pixels == 0
+  }
+
   expect scene.stone.spots.all(spot => spot.film == 0 and spot.soaked == 0)
   expect scene.brush.loads.sum() + scene.air == scene.dipped
   expect (scene.dipped > 0) == (dips.size > 0)

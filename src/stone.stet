@@ -136,6 +136,9 @@ fn evaporated(spot: Spot, grain: Grain) -> Spot {
 pub fn Stone.spread(edit self) {
   claim @water == old @water
 
+  // Damp that's too faint to see stays where it is, so it can't gather and show again.
+  claim if old @wet_pixels == 0 { @spots == old @spots }
+
   // Water moves a little more readily with the sweep than against it, so the sweeps alternate.
   @spreads_backward = not @spreads_backward
   runs = @is_run_damp.size
@@ -147,6 +150,7 @@ pub fn Stone.spread(edit self) {
 
 fn Stone.spread_run(edit self, run: Size) {
   claim @water == old @water
+  claim if old @wet_pixels == 0 { @spots == old @spots }
 
   start = run * run_size
   end = min(start + run_size, @spots.size)
@@ -157,6 +161,7 @@ fn Stone.spread_run(edit self, run: Size) {
 
 fn Stone.spread_from(edit self, at: Size) {
   claim @water == old @water
+  claim if old @wet_pixels == 0 { @spots == old @spots }
 
   spot = @spots[at]
   if spot.film <= clinging_film and spot.soaked <= seep_threshold { return }
