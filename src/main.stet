@@ -2,8 +2,10 @@ import cli
 import io
 import system
 import ./picture
-import ./scene { Scene, steps_per_second }
+import ./recording { Recording }
+import ./scene { seconds_at, steps_per_second }
 import ./script { Script }
+import ./stone { Stone }
 
 // Pictures water writing on stone as it spreads, pools and dries away.
 data Options {
@@ -24,23 +26,33 @@ fn read_script(path: Path) -> Script {
   script.parse(text) catch e { fail Failure.bad_script("line {e.line}: {e.message}") }
 }
 
-// The last frame is the first one in which the writing has all gone.
-fn save_frames(writing: Script, fps: FrameRate, folder: Path) {
+// The last frame is the first one in which the writing has all gone. Returns a summary.
+fn save_pictures(writing: Script, fps: FrameRate, folder: Path) -> Text {
   io.make_folders(folder)
-  var scene = Scene.new(writing), frame = 0
+  var recording = Recording.new(writing), frames = 0
   loop {
-    scene.advance_to(frame * steps_per_second / fps)
-    io.save("{folder}/frame-{frame.zero_pad(4)}.ppm", picture.ppm(scene.stone), durable: false)
-    if scene.is_over() { return }
-    frame += 1
+    recording.advance_to(frames * steps_per_second / fps)
+    save_picture("{folder}/frame-{frames.zero_pad(4)}.ppm", recording.scene.stone)
+    frames += 1
+    if recording.scene.is_over() { break }
   }
+
+  best = recording.best_stone(writing)
+  save_picture("{folder}/best.ppm", best)
+  "frames: {frames}, at {fps} a second\n"
+    + "most visible: {seconds_at(recording.best_step()).to_fixed(3)} s, "
+    + "with {best.wet_pixels.with_noun("wet pixel", "wet pixels")}"
 }
+
+fn save_picture(path: Path, stone: Stone) { io.save(path, picture.ppm(stone), durable: false) }
 
 fn run(options: Options) {
   writing = read_script(options.script.path())
-  save_frames(writing, options.fps, options.folder.path()) catch e {
+  summary = save_pictures(writing, options.fps, options.folder.path()) catch e {
     fail Failure.write_failed("{e}")
   }
+
+  Console.print(summary)
 }
 
 fn report_error(exit_code: u8, message: Str) -> u8 {

@@ -26,7 +26,7 @@ fn frames_in(folder: Str) -> List<List<u8>> {
 
 test "the frames go from dry stone, through the writing, to dry stone again" with scenarios {
   with_tool(() => {
-    expect run_command("dash out --fps 4") == CommandResult {}
+    expect run_command("dash out --fps 4").exit_code == 0
     frames = frames_in("out")
     expect frames.all(frame => frame.strip_prefix("P6\n48 24\n255\n")?.size == 48 * 24 * 3)
     expect frames[2] != frames[0] and frames[frames.size - 1] == frames[0]
@@ -39,6 +39,33 @@ test "the frame rate doesn't change what happens" with scenarios {
     _ = run_command("dash slow --fps 2")
     _ = run_command("dash quick --fps 6")
     expect frames_in("slow")[1] == frames_in("quick")[3]
+    expect read_file_bytes("slow/best.ppm") == read_file_bytes("quick/best.ppm")
+  })
+}
+
+// Judges by the pictures alone.
+fn darkened_pixels(frame: [u8], dry: [u8]) -> Int {
+  var count = 0
+  for pixel in 1..=48 * 24 {
+    red = frame.size - 3 * pixel
+    if frame[red] < dry[red] { count += 1 }
+  }
+
+  count
+}
+
+test "the chosen picture is the first frame that shows the most" with scenarios {
+  with_tool(() => {
+    result = run_command("dash out --fps 120")
+    frames = frames_in("out")
+    counts = frames.map(frame => darkened_pixels(frame, frames[0]))
+    most = counts.max() else panic("no frames")
+    first = counts.find(most) else panic("no such frame")
+    expect most > 200 and read_file_bytes("out/best.ppm") == frames[first]
+    expect result == CommandResult {
+      stdout: "frames: {frames.size}, at 120 a second\n"
+        + "most visible: {(F64(first) / 120.0).to_fixed(3)} s, with {most} wet pixels\n",
+    }
   })
 }
 

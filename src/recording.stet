@@ -1,0 +1,60 @@
+// Watches a scene at every step, to choose the moment when the most writing is visible.
+import ./scene { Scene }
+import ./script { Script }
+import ./stone { Stone }
+
+pub type Recording {
+  pub readonly scene: Scene,
+  pub readonly wet_counts: List<Int>,  // the visibly wet pixels at each step so far
+}
+  claim @wet_counts.size == @scene.step + 1
+  claim @wet_counts[@scene.step] == @scene.stone.spots.count(spot => spot.is_visibly_wet())
+
+pub fn Recording.new(script: Script) -> Recording {
+  claim result.scene.step == 0
+
+  scene = Scene.new(script)
+  Recording { wet_counts: [scene.stone.wet_pixels], scene }
+}
+
+pub fn Recording.advance_to(edit self, step: Int) {
+  require step >= @scene.step
+  claim @scene.step == step
+
+  while @scene.step < step { @advance() }
+}
+
+fn Recording.advance(edit self) {
+  claim @scene.step == old @scene.step + 1
+  claim @wet_counts == old @wet_counts + [@scene.stone.spots.count(spot => spot.is_visibly_wet())]
+
+  @scene.advance()
+  @wet_counts.push(@scene.stone.wet_pixels)
+}
+
+// The step with the most visibly wet pixels. The earliest wins a tie.
+pub fn Recording.best_step(self) -> Size {
+  claim result < @wet_counts.size
+  claim every count in @wet_counts { count <= @wet_counts[result] }
+  claim every step in 0..result { @wet_counts[step] < @wet_counts[result] }
+
+  var best = 0
+  for step, count in @wet_counts {
+    if count > @wet_counts[best] { best = step }
+  }
+
+  best
+}
+
+// Plays the script that was recorded again, as far as the best step. That's cheaper than copying
+// the stone whenever it's wetter than before, which is at nearly every step of a stroke.
+pub fn Recording.best_stone(self, script: Script) -> Stone {
+  // No moment had more visibly wet pixels than the stone that's pictured.
+  claim every count in @wet_counts { count <= result.spots.count(spot => spot.is_visibly_wet()) }
+
+  best = @best_step()
+  var replay = Scene.new(script)
+  replay.advance_to(best)
+  if replay.stone.wet_pixels != @wet_counts[best] { panic("the script played differently") }
+  replay.stone
+}
