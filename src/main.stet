@@ -1,6 +1,7 @@
 import cli
 import io
 import system
+import ./ledger
 import ./picture
 import ./recording { Recording }
 import ./scene { seconds_at, steps_per_second }
@@ -29,14 +30,16 @@ fn read_script(path: Path) -> Script {
 // The last frame is the first one in which the writing has all gone. Returns a summary.
 fn save_pictures(writing: Script, fps: FrameRate, folder: Path) -> Text {
   io.make_folders(folder)
-  var recording = Recording.new(writing), frames = 0
+  var recording = Recording.new(writing), frames = 0, rows = copy ledger.header
   loop {
     recording.advance_to(frames * steps_per_second / fps)
     save_picture("{folder}/frame-{frames.zero_pad(4)}.ppm", recording.scene.stone)
+    rows.add(ledger.row(frames, recording.scene))
     frames += 1
     if recording.scene.is_over() { break }
   }
 
+  io.save("{folder}/water.csv", rows, durable: false)
   best = recording.best_stone(writing)
   save_picture("{folder}/best.ppm", best)
   "frames: {frames}, at {fps} a second\n"

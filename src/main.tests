@@ -1,5 +1,5 @@
 // These tests run the real main on a simulated machine.
-import server/scenarios { CommandResult, read_file_bytes, run_command }
+import server/scenarios { CommandResult, read_file, read_file_bytes, run_command }
 
 const dash = """
   size 48 24
@@ -65,6 +65,26 @@ test "the chosen picture is the first frame that shows the most" with scenarios 
     expect result == CommandResult {
       stdout: "frames: {frames.size}, at 120 a second\n"
         + "most visible: {(F64(first) / 120.0).to_fixed(3)} s, with {most} wet pixels\n",
+    }
+  })
+}
+
+test "the table agrees with each frame, and its water adds up" with scenarios {
+  with_tool(() => {
+    _ = run_command("dash out --fps 8")
+    frames = frames_in("out")
+    text = read_file("out/water.csv") else panic("no table")
+    expect text.starts_with(
+      "frame,seconds,wet_pixels,dipped,brush,stone,air\n0,0.000,0,0,0,0,0\n1,0.125,"
+    )
+    expect text.lines().size == frames.size + 1
+    var last_air = 0
+    for index, line in text.lines()[2..] {
+      [frame, wet, dipped, brush, stone, air] =
+        line.split(',').filter_map(cell => cell.to_int()) else panic("expected six whole numbers")
+      expect frame == index + 1 and wet == darkened_pixels(frames[frame], frames[0])
+      expect dipped == brush + stone + air and stone >= 6000 * wet and air > last_air
+      last_air = air
     }
   })
 }
