@@ -4,7 +4,7 @@ import system
 import ./ledger
 import ./picture
 import ./recording { Recording }
-import ./scene { seconds_at, steps_per_second }
+import ./scene { nearest_step, seconds_at, steps_per_second }
 import ./script { Script }
 import ./stone { Stone }
 
@@ -13,11 +13,15 @@ data Options {
   script: cli.File,     // the stone, the brush, the dips and the strokes
   folder: cli.File,     // where to save the pictures
   fps: FrameRate = 24,  // how many frames to save for each second
+  until: Seconds?,      // stop at this time, even if writing still shows
 }
 
-Options is cli.Cli { script as "SCRIPT", folder as "FOLDER" }
+Options is cli.Cli {
+  script as "SCRIPT", folder as "FOLDER", until as "--until SECONDS"
+}
 
 type FrameRate = Int where 1 <= it <= steps_per_second
+type Seconds = F64 where 0.0 <= it <= F64(script.max_seconds), "must be from 0 to 86400"
 
 // Each case holds the message for the user.
 type Failure = bad_script(Text) | read_failed(Text) | write_failed(Text)
@@ -27,12 +31,19 @@ fn read_script(path: Path) -> Script {
   script.parse(text) catch e { fail Failure.bad_script("line {e.line}: {e.message}") }
 }
 
-// The last frame is the first one in which the writing has all gone. Returns a summary.
-fn save_pictures(writing: Script, fps: FrameRate, folder: Path) -> Text {
+// Saves frames until the writing has all gone, or the time is up. Returns a summary.
+fn save_pictures(writing: Script, fps: FrameRate, until: Seconds?, folder: Path) -> Text {
   io.make_folders(folder)
   var recording = Recording.new(writing), frames = 0, rows = copy ledger.header
   loop {
-    recording.advance_to(frames * steps_per_second / fps)
+    step = frames * steps_per_second / fps
+    if until is some(time) and step > nearest_step(time) {
+      // The moments since the last frame can still be chosen.
+      recording.advance_to(nearest_step(time))
+      break
+    }
+
+    recording.advance_to(step)
     save_picture("{folder}/frame-{frames.zero_pad(4)}.ppm", recording.scene.stone)
     rows.add(ledger.row(frames, recording.scene))
     frames += 1
@@ -51,7 +62,7 @@ fn save_picture(path: Path, stone: Stone) { io.save(path, picture.ppm(stone), du
 
 fn run(options: Options) {
   writing = read_script(options.script.path())
-  summary = save_pictures(writing, options.fps, options.folder.path()) catch e {
+  summary = save_pictures(writing, options.fps, options.until, options.folder.path()) catch e {
     fail Failure.write_failed("{e}")
   }
 

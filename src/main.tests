@@ -89,6 +89,24 @@ test "the table agrees with each frame, and its water adds up" with scenarios {
   })
 }
 
+test "--until stops the frames, and the choice is among the moments until then" with scenarios {
+  with_tool(() => {
+    expect run_command("dash early --fps 4 --until 0.35").stdout
+      .starts_with("frames: 2, at 4 a second\nmost visible: 0.350 s,")
+    expect run_command("dash exact --fps 4 --until 0.5").stdout.starts_with("frames: 3,")
+    expect run_command("dash none --until 0").stdout
+      == "frames: 1, at 24 a second\nmost visible: 0.000 s, with 0 wet pixels\n"
+    expect run_command("dash late --fps 2 --until 86400") == run_command("dash whole --fps 2")
+  })
+}
+
+test "an option out of its range is refused" with scenarios {
+  option = each("--fps 0", "--fps 121", "--until -1", "--until nan", "--until 1e300")
+  with_tool(() => {
+    expect run_command("dash out {option}").exit_code == 2 and frames_in("out").is_empty()
+  })
+}
+
 test "a script that's wrong or missing is reported" with scenarios {
   with_tool(() => {
     expect run_command("bad out") == CommandResult {

@@ -9,6 +9,10 @@ pub const steps_per_second = 120
 
 pub fn seconds_at(step: Int) -> F64 { F64(step) / F64(steps_per_second) }
 
+pub fn nearest_step(seconds: F64) -> Int {
+  (seconds * F64(steps_per_second)).round().to_int() else panic("times are checked as they're read")
+}
+
 pub type Scene {
   hand: Hand,
   pub readonly brush: Brush,
