@@ -1,6 +1,7 @@
 import cli
 import io
 import system
+import ./brush
 import ./ledger
 import ./picture
 import ./recording { Recording }
@@ -8,12 +9,16 @@ import ./scene { nearest_step, seconds_at, steps_per_second }
 import ./script { Script }
 import ./stone { Stone }
 
+// Only a bristle's touch puts water on the stone.
+claim never uses Stone.pour except [brush.touch]
+
 // Pictures water writing on stone as it spreads, pools and dries away.
 data Options {
   script: cli.File,     // the stone, the brush, the dips and the strokes
   folder: cli.File,     // where to save the pictures
   fps: FrameRate = 24,  // how many frames to save for each second
   until: Seconds?,      // stop at this time, even if writing still shows
+  replace: Bool,        // first remove what an earlier run saved in FOLDER
 }
 
 Options is cli.Cli {
@@ -24,16 +29,35 @@ type FrameRate = Int where 1 <= it <= steps_per_second
 type Seconds = F64 where 0.0 <= it <= F64(script.max_seconds), "must be from 0 to 86400"
 
 // Each case holds the message for the user.
-type Failure = bad_script(Text) | read_failed(Text) | write_failed(Text)
+type Failure = bad_script(Text) | read_failed(Text) | write_failed(Text) | folder_in_use
 
 fn read_script(path: Path) -> Script {
   text = io.read_text(path) catch e { fail Failure.read_failed("{e}") }
   script.parse(text) catch e { fail Failure.bad_script("line {e.line}: {e.message}") }
 }
 
+// Frames that were left from a longer run would look like the end of this one.
+fn prepare_folder(folder: Path, may_replace: Bool) {
+  claim if not may_replace { io.remove never called }
+  claim before io.remove(_, _) { last is_output_name(_) returned true }
+
+  io.make_folders(folder)
+  for name in io.list_names(folder) {
+    if not is_output_name(name) { continue }
+    if not may_replace { fail Failure.folder_in_use }
+    io.remove("{folder}/{name}", durable: false)
+  }
+}
+
+fn is_output_name(name: Str) -> Bool {
+  if name == "best.ppm" or name == "water.csv" { return true }
+  name.strip_prefix("frame-")?.strip_suffix(".ppm") is some(digits)
+    and digits.size >= 4
+    and digits.bytes.all(byte => byte.is_digit())
+}
+
 // Saves frames until the writing has all gone, or the time is up. Returns a summary.
 fn save_pictures(writing: Script, fps: FrameRate, until: Seconds?, folder: Path) -> Text {
-  io.make_folders(folder)
   var recording = Recording.new(writing), frames = 0, rows = copy ledger.header
   loop {
     step = frames * steps_per_second / fps
@@ -62,7 +86,11 @@ fn save_picture(path: Path, stone: Stone) { io.save(path, picture.ppm(stone), du
 
 fn run(options: Options) {
   writing = read_script(options.script.path())
-  summary = save_pictures(writing, options.fps, options.until, options.folder.path()) catch e {
+  folder = options.folder.path()
+  summary = {
+    prepare_folder(folder, options.replace)
+    save_pictures(writing, options.fps, options.until, folder)
+  } catch io.Error(e) {
     fail Failure.write_failed("{e}")
   }
 
@@ -80,6 +108,8 @@ fn main() -> u8 {
       :bad_script(message) => report_error(1, message)
       :read_failed(message) => report_error(2, message)
       :write_failed(message) => report_error(3, message)
+      :folder_in_use =>
+        report_error(2, "the folder has an earlier run's files; add --replace to remove them")
     }
   }
 

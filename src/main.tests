@@ -1,5 +1,5 @@
 // These tests run the real main on a simulated machine.
-import server/scenarios { CommandResult, read_file, read_file_bytes, run_command }
+import server/scenarios { CommandResult, read_file, read_file_bytes, run_command, write_file }
 
 const dash = """
   size 48 24
@@ -104,6 +104,33 @@ test "an option out of its range is refused" with scenarios {
   option = each("--fps 0", "--fps 121", "--until -1", "--until nan", "--until 1e300")
   with_tool(() => {
     expect run_command("dash out {option}").exit_code == 2 and frames_in("out").is_empty()
+  })
+}
+
+test "an earlier run's files are kept, unless --replace is given" with scenarios {
+  with_tool(() => {
+    _ = run_command("dash out --fps 8")
+    earlier = frames_in("out")
+    expect run_command("dash out --fps 1") == CommandResult {
+      exit_code: 2,
+      stderr: "water-writing: the folder has an earlier run's files; add --replace to remove them\n",
+    }
+
+    expect run_command("bad out --replace").exit_code == 1
+    expect frames_in("out") == earlier
+
+    others = ["notes.txt", "frame-1.ppm", "frame-0001-kept.ppm", "frame-0001.png"]
+    for name in others { write_file("out/{name}", "mine") }
+    expect run_command("dash out --fps 8 --until 0.25 --replace").exit_code == 0
+    expect frames_in("out") == earlier[..3]
+    expect others.all(name => read_file("out/{name}") == "mine")
+  })
+}
+
+test "a folder that can't be made is reported" with scenarios {
+  with_tool(() => {
+    result = run_command("dash bad")
+    expect result.exit_code == 3 and result.stderr.starts_with("water-writing: \"bad\": ")
   })
 }
 
