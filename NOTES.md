@@ -15,3 +15,20 @@
    visibly wet.
 5. My writing always dries away in the end.
 6. The same script always gives the same pictures.
+
+## Other rules
+- A pixel is visibly wet from 6,000 units. A full brush leaves about 130,000 on each pixel.
+- The frames end once the last stroke and dip are past and no pixel is visibly wet. The last row of
+  water.csv may still show a little unseen damp on the stone.
+- A frame shows the latest 120th of a second that isn't after its time, so frame 0 is dry stone.
+- With `--until`, which is rounded to a 120th of a second, the choice is among the moments until then.
+- If no writing ever shows, the chosen moment is 0.
+- A dip fills every bristle at once, even in the middle of a stroke. Dips may be listed in any order.
+- Water doesn't evaporate from the brush, and the brush never soaks it back up.
+- Points must be on the stone. A bristle that hangs over the edge keeps its water, and no water runs
+  off the edge.
+- A stroke has at least two points, each later than the last, and strokes can't overlap in time.
+- Times are from 0 to 86,400 seconds. That limit and the settings' ranges aren't from the spec. They
+  keep the counts of water within 64 bits, and the stone within about 2 GB of memory.
+- Slabs, grain and seeping have a fixed size in pixels, so a larger picture shows more pavement.
+- A run that fails to save leaves the frames that it had saved.
