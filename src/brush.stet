@@ -3,7 +3,7 @@ import math { tau }
 import random
 import vectors { Vec2, vec2 }
 import ./script { Script }
-import ./stone { Stone }
+import ./stone { Stone, pixel_at }
 
 // A short piece of a stroke. The brush travels so many pixels in so many seconds.
 pub data Dab { x: F64, y: F64, pressure: F64, travel: F64, seconds: F64 }
@@ -23,6 +23,7 @@ pub type Brush {
   pub readonly loads: List<Size>,  // the water in each bristle
 }
   claim @loads.size == @bristles.size
+  claim every index, load in @loads { load <= @bristles[index].capacity }
 
 // About how many units a full brush leaves on each pixel that it crosses.
 const coat = 130_000.0
@@ -101,6 +102,10 @@ pub fn Brush.water(self) -> Int { @loads.sum() }
 // Fills every bristle, and returns how much water that took.
 pub fn Brush.dip(edit self) -> Int {
   claim @water() == old @water() + result
+  claim every index, load in @loads { load == @bristles[index].capacity }
+
+  // A dip never takes water out of the count.
+  claim result >= 0
 
   before = @water()
   @loads = @bristles.map(bristle => bristle.capacity)
@@ -115,16 +120,65 @@ pub fn Brush.drag(edit self, edit stone: Stone, dab: Dab) {
 
   claim if old @water() == 0 { stone.spots == old stone.spots }
 
+  // Each pixel gains just what the bristles that landed on it lost.
+  claim (old self).left_marks(old stone, stone, dab, @loads, @loads.size)
+
+  // A dry bristle leaves no mark, even among wet ones.
+  claim every at, spot in stone.spots {
+    spot == (old stone.spots)[at] or (old self).has_wet_bristle_on(at, old stone, dab)
+  }
+
   for index, bristle in @bristles {
     invariant @loads.sum() + stone.water == (old @loads).sum() + old stone.water
+    invariant every later in index..@loads.size { @loads[later] == (old @loads)[later] }
+    invariant stone.width == old stone.width and stone.height == old stone.height
+    invariant (old self).left_marks(old stone, stone, dab, @loads, index)
+    invariant every at, spot in stone.spots {
+      spot == (old stone.spots)[at] or (old self).has_wet_bristle_on(at, old stone, dab)
+    }
 
     if bristle.touches_from >= dab.pressure { break }
-    fullness = F64(@loads[index]) / F64(bristle.capacity)
-    offset = bristle.offset(fullness, dab.pressure).scale(@radius)
-    at = stone.pixel_at(dab.x + offset.x, dab.y + offset.y) else continue
+    at = bristle.landing(@loads[index], @radius, dab, stone.width, stone.height) else continue
+    fullness = bristle.fullness(@loads[index])
     wanted = @flow * (dab.travel + ooze * dab.seconds) * (0.4 + 0.6 * fullness)
     touch(edit @loads[index], edit stone, at, whole_units(wanted))
   }
+}
+
+// The stone changed by just what the first `count` bristles lost, in going down to the loads
+// `left`.
+spec fn Brush.left_marks(self, was: Stone, now: Stone, dab: Dab, left: [Size], count: Int) -> Bool {
+  now.spots.size == was.spots.size and every at, spot in now.spots {
+    spot.soaked == was.spots[at].soaked
+      and spot.film == was.spots[at].film + @given_to(at, was, dab, left, count)
+  }
+}
+
+spec fn Brush.given_to(self, at: Int, stone: Stone, dab: Dab, left: [Size], count: Int) -> Int {
+  range_list(0, count).sum(index => {
+    if @lands_on(index, at, stone, dab) and index < left.size {
+      @loads[index] - left[index]
+    } else {
+      0
+    }
+  })
+}
+
+spec fn Brush.has_wet_bristle_on(self, at: Int, stone: Stone, dab: Dab) -> Bool {
+  any index, load in @loads { load > 0 and @lands_on(index, at, stone, dab) }
+}
+
+spec fn Brush.lands_on(self, index: Int, at: Int, stone: Stone, dab: Dab) -> Bool {
+  0 <= index < @loads.size
+    and @bristles[index].landing(@loads[index], @radius, dab, stone.width, stone.height) == at
+}
+
+fn Bristle.fullness(self, load: Size) -> F64 { F64(load) / F64(@capacity) }
+
+// The pixel under a bristle's tip, or none if it hangs over the edge.
+fn Bristle.landing(self, load: Size, radius: F64, dab: Dab, width: Size, height: Size) -> Size? {
+  offset = @offset(@fullness(load), dab.pressure).scale(radius)
+  pixel_at(dab.x + offset.x, dab.y + offset.y, width, height)
 }
 
 // Pressure splays the bristles, and as they dry they gather into locks with gaps between.
@@ -137,6 +191,9 @@ fn Bristle.offset(self, fullness: F64, pressure: F64) -> Vec2<F64> {
 pub fn touch(edit load: Size, edit stone: Stone, at: Size, wanted: Size) {
   claim load == max(old load - wanted, 0)
   claim stone.water - old stone.water == old load - load
+
+  // What it loses lands on that pixel alone.
+  claim stone.is_poured_on(old stone, at, old load - load)
 
   // A dry bristle leaves no mark.
   claim if old load == 0 { stone.spots == old stone.spots }

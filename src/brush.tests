@@ -44,6 +44,17 @@ test "one wet bristle among dry ones leaves a single hairline" {
   expect stone.water == brush.bristles[200].capacity - brush.water()
 }
 
+test "a brush that's dry on one side marks only the other" {
+  var brush = dipped()
+  for index, bristle in brush.bristles {
+    if bristle.tip.y < 0.0 or bristle.lock.y < 0.0 { brush.loads[index] = 0 }
+  }
+
+  stone = brush.draw_line(1.0)
+  expect stone.spots[..30 * 400].all(spot => spot.water() == 0)
+  expect stone.spots[35 * 400 + 40].is_visibly_wet()
+}
+
 test "a full brush is solid, a tiring one splits into streaks, and a spent one leaves nothing" {
   var brush = dipped()
   stone = brush.draw_line(1.0)

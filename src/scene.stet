@@ -22,7 +22,7 @@ pub type Scene {
   pub readonly step: Size = 0,
 }
   // No water goes missing, and none comes from nowhere.
-  claim @dipped == @brush.loads.sum() + @stone.spots.sum(spot => spot.water()) + @air
+  claim @dipped == @brush.loads.sum() + @stone.spots.sum(spot => spot.film + spot.soaked) + @air
   claim @air >= 0
 
 // Everything starts dry.

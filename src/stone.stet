@@ -30,6 +30,10 @@ pub type Stone {
   spreads_backward: Bool = false,
 }
   claim @spots.size == @grains.size
+  // Water never changes the stone itself.
+  claim every method {
+    @width == old @width and @height == old @height and @grains == old @grains
+  }
   claim @water == @spots.sum(spot => spot.water())
   claim @wet_pixels == @spots.count(spot => spot.is_visibly_wet())
   claim @is_run_damp.size == @spots.size / run_size + 1
@@ -52,10 +56,10 @@ pub fn Stone.new(width: Size, height: Size, take grains: List<Grain>) -> Stone {
 }
 
 // Returns the pixel's place in `spots`, or none if it's off the stone.
-pub fn Stone.pixel_at(self, x: F64, y: F64) -> Size? {
+pub fn pixel_at(x: F64, y: F64, width: Size, height: Size) -> Size? {
   column = try x.floor().to_int()
   row = try y.floor().to_int()
-  if 0 <= column < @width and 0 <= row < @height { row * @width + column } else { none }
+  if 0 <= column < width and 0 <= row < height { row * width + column } else { none }
 }
 
 // The height of the water's surface, or of the stone where there's no film.
@@ -64,8 +68,17 @@ pub fn Stone.level(self, at: Size) -> Int { @spots[at].film + @grains[at].floor 
 pub fn Stone.pour(edit self, at: Size, amount: Size) {
   claim @water == old @water + amount
   claim if amount == 0 { @spots == old @spots }
+  claim @is_poured_on(old self, at, amount)
 
   @put(at, Spot { ..@spots[at], film: @spots[at].film + amount })
+}
+
+// This is `before`, with more film at one pixel, and every other pixel as it was.
+pub spec fn Stone.is_poured_on(self, before: Stone, at: Int, amount: Int) -> Bool {
+  @spots.size == before.spots.size and every pixel, spot in @spots {
+    spot.soaked == before.spots[pixel].soaked
+      and spot.film == before.spots[pixel].film + if pixel == at { amount } else { 0 }
+  }
 }
 
 // Lets water soak in and evaporate for one step of time. Returns how much went to the air.

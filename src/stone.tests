@@ -15,10 +15,9 @@ fn even_stone(width: Size, height: Size, grain: Grain = plain) -> Stone {
 }
 
 test "a place is on the stone up to its far edges" {
-  stone = even_stone(4, 3)
-  expect stone.pixel_at(0.0, 0.0) == 0 and stone.pixel_at(3.9, 2.9) == 11
-  expect stone.pixel_at(each(-0.1, 4.0), 1.0) is none
-  expect stone.pixel_at(1.0, each(-0.1, 3.0)) is none
+  expect pixel_at(0.0, 0.0, 4, 3) == 0 and pixel_at(3.9, 2.9, 4, 3) == 11
+  expect pixel_at(each(-0.1, 4.0), 1.0, 4, 3) is none
+  expect pixel_at(1.0, each(-0.1, 3.0), 4, 3) is none
 }
 
 test "a pixel is visibly wet from 6000 units" {
