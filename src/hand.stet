@@ -1,30 +1,63 @@
 // The calligrapher's hand: turns her timed points into smooth curves, and says what she does when.
 import vectors { Vec2, vec2 }
 import ./brush { Dab }
-import ./script { Point, Script }
+import ./script { Point, Script, Time }
 
 pub type Action = dip | drag(Dab)
 
 // Both lists are in order of time.
-pub type Hand { curves: List<Curve>, dips: List<F64> }
+pub type Hand {
+  curves: List<Curve>,
+  dips: List<Time>,
+  pub readonly finish_time: Time,  // the time of the last dip or the last point, whichever is later
+}
+  claim every curve in @curves { curve.to.time <= @finish_time }
+  claim every dip in @dips { dip <= @finish_time }
 
 // The way from one point of a stroke to the next, as a cubic with these tangents.
 data Curve { from: Point, to: Point, leaving: Vec2<F64>, arriving: Vec2<F64> }
 
 pub fn Hand.new(script: Script) -> Hand {
+  claim result.finish_time == last_time(script)
+
   Hand {
     curves: script.strokes.flat_map(stroke => curves_through(stroke)),
     dips: script.dips.sorted_by(time => time),
+    finish_time: last_time(script),
   }
 }
 
-// The time of the last dip or the last point, whichever is later.
-pub fn Hand.finish_time(self) -> F64 {
-  max(@curves.last()?.to.time else 0.0, @dips.last() else 0.0)
+pub fn last_time(script: Script) -> Time {
+  // Nothing that she wrote comes later.
+  claim every dip in script.dips { dip <= result }
+  claim every stroke in script.strokes {
+    every point in stroke { point.time <= result }
+  }
+
+  // And she isn't kept waiting.
+  claim result == 0.0
+    or script.dips.any(dip => dip == result)
+    or script.strokes.any(stroke => stroke.any(point => point.time == result))
+
+  var last: Time = 0.0
+  for dip in script.dips {
+    if dip > last { last = dip }
+  }
+
+  for stroke in script.strokes {
+    for point in stroke {
+      if point.time > last { last = point.time }
+    }
+  }
+
+  last
 }
 
 // What she does from `start` until just before `end`, in order.
 pub fn Hand.actions(self, start: F64, end: F64) -> List<Action> {
+  // Once she has finished, she does nothing more.
+  claim if start > @finish_time { result.is_empty() }
+
   var actions = List<Action>(), now = start
   for dip in @dips[@dips.partition_point(time => time < start)..] {
     if dip >= end { break }
@@ -84,6 +117,10 @@ fn Curve.place(self, progress: F64) -> Vec2<F64> {
 // Each tangent is scaled by its own curve's length, so a short curve after a long one doesn't
 // overshoot, and a place that's given twice is a rest and a sharp corner.
 fn curves_through(points: [Point]) -> List<Curve> {
+  claim every index, curve in result {
+    index + 1 < points.size and curve.to.time == points[index + 1].time
+  }
+
   List.filled_by(points.size - 1, index => {
     length = (place_of(points[index + 1]) - place_of(points[index])).length()
     Curve {

@@ -9,7 +9,7 @@ const line = "stroke\n1 100 50 0\n2 200 50 1\n"
 test "nothing happens before a stroke or after it" {
   hand = hand_of(line)
   expect hand.actions(0.0, 1.0).is_empty() and hand.actions(2.0, 3.0).is_empty()
-  expect hand.finish_time() == 2.0
+  expect hand.finish_time == 2.0
 }
 
 test "place and pressure follow the time" {
@@ -40,7 +40,7 @@ test "a dip happens once, at its own time, in whatever order it was written" {
   second = actions.find_last_where(action => action == :dip) else panic("no dip")
   expect dabs_in(actions[..second]).all(dab => dab.x < 150.0)
   expect dabs_in(actions[second..]).all(dab => dab.x > 150.0)
-  expect hand.actions(7.0, 8.0) == [:dip] and hand.finish_time() == 7.0
+  expect hand.actions(7.0, 8.0) == [:dip] and hand.finish_time == 7.0
 }
 
 test "a stroke has no gaps, however fast it is" (places: List<(u8, u8)>, is_quick: Bool) {
@@ -57,4 +57,10 @@ test "a stroke has no gaps, however fast it is" (places: List<(u8, u8)>, is_quic
       previous = vec2(dab.x, dab.y)
     }
   }
+}
+
+test "she finishes with her latest dip or point, wherever it's written" {
+  expect hand_of("").finish_time == 0.0
+  expect hand_of("dip 9\ndip 3\n{line}").finish_time == 9.0
+  expect hand_of("{line}stroke\n4 0 0 1\n5 0 0 1\ndip 3").finish_time == 5.0
 }

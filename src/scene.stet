@@ -42,6 +42,16 @@ pub fn Scene.advance(edit self) {
   // Water never comes back from the air.
   claim @air >= old @air
 
+  // Once she has finished, nothing is added, and the stone loses water until it's dry.
+  claim if (old self).has_finished() {
+    @has_finished() and @dipped == old @dipped and @brush.loads == old @brush.loads
+  }
+
+  claim if (old self).has_finished() { @stone.water <= max(old @stone.water - 1, 0) }
+
+  // Writing that has gone never shows again.
+  claim if (old self).is_over() { @is_over() }
+
   for action in @hand.actions(seconds_at(@step), seconds_at(@step + 1)) { @perform(action) }
   @stone.spread()
   @air += @stone.dry()
@@ -62,8 +72,9 @@ pub fn Scene.advance_to(edit self, step: Int) {
   while @step < step { @advance() }
 }
 
+// The last dip and the last point are past.
+pub fn Scene.has_finished(self) -> Bool { seconds_at(@step) > @hand.finish_time }
+
 // She has finished, and none of her writing shows. The damp that's left is too faint to spread, so
 // it can't show again.
-pub fn Scene.is_over(self) -> Bool {
-  seconds_at(@step) > @hand.finish_time() and @stone.wet_pixels == 0
-}
+pub fn Scene.is_over(self) -> Bool { @has_finished() and @stone.wet_pixels == 0 }

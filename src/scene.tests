@@ -63,3 +63,9 @@ test "once it's over nothing shows again, and the water ends up in the brush or 
   expect scene.brush.loads.sum() + scene.air == scene.dipped
   expect (scene.dipped > 0) == (dips.size > 0)
 }
+
+test "a dip at the very last moment still happens" {
+  var scene = Scene.new(script.parse("dip {each(0.0, 0.5, 0.504)}\nsize 9 9"))
+  while not scene.is_over() { scene.advance() }
+  expect scene.dipped > 0
+}

@@ -10,8 +10,10 @@ pub type BrushWidth = Int where 1 <= it <= 500  // in pixels, at full pressure
 pub type BristleCount = Int where 1 <= it <= 100_000
 pub type Reach = Int where 1 <= it <= 1_000_000  // about how many pixels of stroke a dip lasts
 
-// The time is in seconds, the place is in pixels from the top left, and pressure is from 0 to 1.
-pub data Point { time: F64, x: F64, y: F64, pressure: F64 }
+pub type Time = F64 where 0.0 <= it <= F64(max_seconds)  // in seconds
+
+// The place is in pixels from the top left, and pressure is from 0 to 1.
+pub data Point { time: Time, x: F64, y: F64, pressure: F64 }
 
 pub data Script {
   width: Side = 960,
@@ -22,7 +24,7 @@ pub data Script {
   brush_width: BrushWidth = 40,
   bristles: BristleCount? = none,
   reach: Reach? = none,
-  dips: List<F64> = [],
+  dips: List<Time> = [],
   strokes: List<List<Point>> = [],
 }
 
@@ -128,6 +130,8 @@ fn whole(word: Str, name: Str, low: Int, high: Int) -> Int {
 }
 
 fn number(word: Str, name: Str, high: Int) -> F64 {
+  claim if succeeds { 0.0 <= result <= F64(high) }
+
   if word.to_float() is some(value) and 0.0 <= value <= F64(high) { return value }
   fail Problem { message: "{name} must be a number from 0 to {high}" }
 }

@@ -89,14 +89,24 @@ pub fn Stone.dry(edit self) -> Int {
   // Wet stone never stops drying.
   claim if old @water > 0 { result >= 1 }
 
+  // No pixel gets wetter, so drying can't make one show.
+  claim @is_no_wetter_than(old self)
+  claim if old @wet_pixels == 0 { @wet_pixels == 0 }
+
   before = @water
   for run in 0..@is_run_damp.size {
     invariant @water < before or (@water == before and @is_dry_before(run * run_size))
+    invariant @is_no_wetter_than(old self)
 
     if @is_run_damp[run] { @dry_run(run) }
   }
 
   before - @water
+}
+
+spec fn Stone.is_no_wetter_than(self, before: Stone) -> Bool {
+  @spots.size == before.spots.size
+    and every at, spot in @spots { spot.water() <= before.spots[at].water() }
 }
 
 spec fn Stone.is_dry_before(self, end: Int) -> Bool {
@@ -107,6 +117,7 @@ spec fn Stone.is_dry_before(self, end: Int) -> Bool {
 
 fn Stone.dry_run(edit self, run: Size) {
   claim @water <= old @water
+  claim @is_no_wetter_than(old self)
   claim if @water == old @water and (old self).is_dry_before(run * run_size) {
     @is_dry_before((run + 1) * run_size)
   }
