@@ -75,11 +75,11 @@ fn save_pictures(writing: Script, fps: FrameRate, until: Seconds?, folder: Path)
   }
 
   io.save("{folder}/water.csv", rows, durable: false)
-  best = recording.best_stone(writing)
-  save_picture("{folder}/best.ppm", best)
+  best = recording.best_scene()
+  save_picture("{folder}/best.ppm", best.stone)
   "frames: {frames}, at {fps} a second\n"
-    + "most visible: {seconds_at(recording.best_step()).to_fixed(3)} s, "
-    + "with {best.wet_pixels.with_noun("wet pixel", "wet pixels")}"
+    + "most visible: {seconds_at(best.step).to_fixed(3)} s, "
+    + "with {best.stone.wet_pixels.with_noun("wet pixel", "wet pixels")}"
 }
 
 fn save_picture(path: Path, stone: Stone) { io.save(path, picture.ppm(stone), durable: false) }

@@ -1,20 +1,26 @@
 // Watches a scene at every step, to choose the moment when the most writing is visible.
+import ./moments { is_best, is_moment_of, moment, stays_over, wet_count }
 import ./scene { Scene }
 import ./script { Script }
-import ./stone { Stone }
 
 pub type Recording {
+  pub readonly script: Script,
   pub readonly scene: Scene,
   pub readonly wet_counts: List<Int>,  // the visibly wet pixels at each step so far
 }
   claim @wet_counts.size == @scene.step + 1
   claim @wet_counts[@scene.step] == @scene.stone.spots.count(spot => spot.is_visibly_wet())
+  claim is_moment_of(@script, @scene)
+  claim every step, count in @wet_counts {
+    moment(@script, step) is some(scene) and wet_count(scene) == count
+  }
+  claim every method { identical(@script, old @script) }
 
 pub fn Recording.new(script: Script) -> Recording {
-  claim result.scene.step == 0
+  claim result.scene.step == 0 and identical(result.script, script)
 
   scene = Scene.new(script)
-  Recording { wet_counts: [scene.stone.wet_pixels], scene }
+  Recording { script, wet_counts: [scene.stone.wet_pixels], scene }
 }
 
 pub fn Recording.advance_to(edit self, step: Int) {
@@ -48,13 +54,24 @@ pub fn Recording.best_step(self) -> Size {
 
 // Plays the script that was recorded again, as far as the best step. That's cheaper than copying
 // the stone whenever it's wetter than before, which is at nearly every step of a stroke.
-pub fn Recording.best_stone(self, script: Script) -> Stone {
-  // No moment had more visibly wet pixels than the stone that's pictured.
-  claim every count in @wet_counts { count <= result.spots.count(spot => spot.is_visibly_wet()) }
+pub fn Recording.best_scene(self) -> Scene {
+  claim is_best(@script, result, @scene.step)
 
-  best = @best_step()
-  var replay = Scene.new(script)
-  replay.advance_to(best)
-  if replay.stone.wet_pixels != @wet_counts[best] { panic("the script played differently") }
-  replay.stone
+  // Once it's over, no moment that's still to come could be better.
+  claim if @scene.is_over() { is_best(@script, result, none) } by {
+    prove every later: Size {
+      if later >= @scene.step and moment(@script, later) is some(scene) { wet_count(scene) == 0 }
+    } by {
+      stays_over(@script, @scene.step, later)
+    }
+  }
+
+  // No moment had more visibly wet pixels than the stone that's pictured.
+  claim every count in @wet_counts {
+    count <= result.stone.spots.count(spot => spot.is_visibly_wet())
+  }
+
+  var replay = Scene.new(@script)
+  replay.advance_to(@best_step())
+  replay
 }

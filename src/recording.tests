@@ -14,6 +14,14 @@ test "the earliest of many equal moments is chosen" {
   recording = record(script.parse("{soak}\ndip 20\nstroke\n20 1 1 1\n21 1 1 1"))
   expect recording.wet_counts[20 * 120] == 0 and recording.wet_counts[21 * 120] == 4
   expect recording.best_step() == recording.wet_counts.find(4)
+
+  // The later moments have as many wet pixels, but not the same water.
+  var first = Scene.new(recording.script)
+  while first.stone.wet_pixels < 4 { first.advance() }
+  best = recording.best_scene()
+  expect best.step == first.step and best.stone.spots == first.stone.spots
+  first.advance()
+  expect first.stone.wet_pixels == 4 and best.stone.spots != first.stone.spots
 }
 
 test "a larger stroke wins, whether it comes first or after the other has dried" {
@@ -24,5 +32,5 @@ test "a larger stroke wins, whether it comes first or after the other has dried"
   )
   recording = record(writing)
   expect (recording.best_step() > 20 * 120) == (second_end > first_end)
-  expect recording.best_stone(writing).wet_pixels == recording.wet_counts.max()
+  expect recording.best_scene().stone.wet_pixels == recording.wet_counts.max()
 }

@@ -1,6 +1,7 @@
 // The brush, the stone and the air together, a step of time at a time.
 import ./brush { Brush }
 import ./hand { Action, Hand }
+import ./moments { is_moment_of }
 import ./paving
 import ./script { Script }
 import ./stone { Stone }
@@ -14,7 +15,7 @@ pub fn nearest_step(seconds: F64) -> Int {
 }
 
 pub type Scene {
-  hand: Hand,
+  pub readonly hand: Hand,
   pub readonly brush: Brush,
   pub readonly stone: Stone,
   pub readonly air: Int = 0,
@@ -68,8 +69,17 @@ fn Scene.perform(edit self, action: Action) {
 pub fn Scene.advance_to(edit self, step: Int) {
   require step >= @step
   claim @step == step
+  claim every script: Script {
+    if is_moment_of(script, old self) { is_moment_of(script, self) }
+  }
 
-  while @step < step { @advance() }
+  while @step < step {
+    invariant every script: Script {
+      if is_moment_of(script, old self) { is_moment_of(script, self) }
+    }
+
+    @advance()
+  }
 }
 
 // The last dip and the last point are past.
