@@ -82,7 +82,13 @@ fn save_pictures(writing: Script, fps: FrameRate, until: Seconds?, folder: Path)
     + "with {best.stone.wet_pixels.with_noun("wet pixel", "wet pixels")}"
 }
 
-fn save_picture(path: Path, stone: Stone) { io.save(path, picture.ppm(stone), durable: false) }
+fn save_picture(path: Path, stone: Stone) {
+  claim before io.save(to, file, _) { to == path and picture.depicts(file, stone) }
+  claim if succeeds { io.save returned _ }
+  claim never uses files except [io.save]
+
+  io.save(path, picture.ppm(stone), durable: false)
+}
 
 fn run(options: Options) {
   writing = read_script(options.script.path())

@@ -3,15 +3,28 @@ import ./paving { Channel, Color }
 import ./stone { Spot, Stone, visible_water }
 
 pub fn ppm(stone: Stone) -> List<u8> {
+  claim depicts(result, stone)
+
   concat(["P6\n{stone.width} {stone.height}\n255\n", pixels(stone)])
+}
+
+// The file is a PPM of the stone's size and nothing more, in which each pixel shows its own water.
+pub spec fn depicts(file: [u8], stone: Stone) -> Bool {
+  header = "P6\n{stone.width} {stone.height}\n255\n".bytes
+  file.size == header.size + 3 * stone.width * stone.height
+    and file[..header.size] == header
+    and shows_all(file[header.size..], stone)
+}
+
+spec fn shows_all(bytes: [u8], stone: Stone) -> Bool {
+  bytes.size == 3 * stone.spots.size and every at, spot in stone.spots {
+    shows(bytes[3 * at], bytes[3 * at + 1], bytes[3 * at + 2], stone.grains[at].color, spot)
+  }
 }
 
 // Returns three bytes for each pixel.
 fn pixels(stone: Stone) -> List<u8> {
-  claim result.size == 3 * stone.spots.size
-  claim every at, spot in stone.spots {
-    shows(result[3 * at], result[3 * at + 1], result[3 * at + 2], stone.grains[at].color, spot)
-  }
+  claim shows_all(result, stone)
 
   var bytes = List.filled(3 * stone.spots.size, u8(0))
   for at, spot in stone.spots {

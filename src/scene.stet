@@ -25,10 +25,17 @@ pub type Scene {
   // No water goes missing, and none comes from nowhere.
   claim @dipped == @brush.loads.sum() + @stone.spots.sum(spot => spot.film + spot.soaked) + @air
   claim @air >= 0
+  // Every picture is of the same stone.
+  claim every method {
+    @stone.width == old @stone.width
+      and @stone.height == old @stone.height
+      and @stone.grains == old @stone.grains
+  }
 
 // Everything starts dry.
 pub fn Scene.new(script: Script) -> Scene {
   claim result.step == 0 and result.dipped == 0
+  claim result.stone.width == script.width and result.stone.height == script.height
 
   Scene {
     hand: Hand.new(script),

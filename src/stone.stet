@@ -29,7 +29,7 @@ pub type Stone {
   is_run_damp: List<Bool>,
   spreads_backward: Bool = false,
 }
-  claim @spots.size == @grains.size
+  claim @spots.size == @grains.size and @grains.size == @width * @height
   // Water never changes the stone itself.
   claim every method {
     @width == old @width and @height == old @height and @grains == old @grains
