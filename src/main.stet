@@ -3,14 +3,18 @@ import io
 import system
 import ./brush
 import ./ledger
+import ./moments { is_best, is_moment_of }
 import ./picture
 import ./recording { Recording }
-import ./scene { nearest_step, seconds_at, steps_per_second }
+import ./scene { Scene, nearest_step, seconds_at, steps_per_second }
 import ./script { Script }
 import ./stone { Stone }
 
 // Only a bristle's touch puts water on the stone.
 claim never uses Stone.pour except [brush.touch]
+
+// Files are removed and saved only under these two functions' claims.
+claim never uses files except [files.read, prepare_folder, save_pictures]
 
 // Pictures water writing on stone as it spreads, pools and dries away.
 data Options {
@@ -56,30 +60,83 @@ fn is_output_name(name: Str) -> Bool {
     and digits.bytes.all(byte => byte.is_digit())
 }
 
-// Saves frames until the writing has all gone, or the time is up. Returns a summary.
-fn save_pictures(writing: Script, fps: FrameRate, until: Seconds?, folder: Path) -> Text {
+// Saves frames until the writing has all gone, or the step `last` is past. Returns a summary.
+fn save_pictures(writing: Script, fps: FrameRate, last: Int?, folder: Path) -> Text {
+  // The frames are numbered without a gap, and each is the script's moment for its own time.
+  claim before save_frame(_, number, scene) {
+    number == save_frame.calls.size
+      and is_moment_of(writing, scene)
+      and scene.step == number * 120 / fps
+      and scene.step <= (last else scene.step)
+  }
+
+  // They end as soon as the writing has gone, and no sooner unless the time is up.
+  claim before save_frame(_, _, _) {
+    every save_frame(_, _, earlier) returned _ { not earlier.is_over() }
+  }
+
+  claim if succeeds {
+    (any save_frame(_, _, scene) returned _ { scene.is_over() })
+      or (last is some(step) and save_frame.calls.size * 120 / fps > step)
+  }
+
+  // The best moment is the one that's pictured, and the one that the summary is about.
+  claim before save_best(_, scene) { is_best(writing, scene, last) }
+  claim if succeeds {
+    any save_best(_, best) returned _ { result == summary(save_frame.calls.size, fps, best) }
+  }
+
+  claim never uses files except [save_frame, save_best, save_table]
+
   var recording = Recording.new(writing), frames = 0, rows = copy ledger.header
   loop {
+    invariant frames == save_frame.calls.size
+    invariant recording.scene.step == max(frames - 1, 0) * 120 / fps
+
+    // The frames come to an end: time passes until no script can have more to write, and from then
+    // on the stone loses water.
+    decreases (max(script.max_seconds * 120 + 2 - frames, 0), recording.scene.stone.water)
+
     step = frames * steps_per_second / fps
-    if until is some(time) and step > nearest_step(time) {
+    if last is some(limit) and step > limit {
       // The moments since the last frame can still be chosen.
-      recording.advance_to(nearest_step(time))
+      recording.advance_to(limit)
       break
     }
 
     recording.advance_to(step)
-    save_picture("{folder}/frame-{frames.zero_pad(4)}.ppm", recording.scene.stone)
+    save_frame(folder, frames, recording.scene)
     rows.add(ledger.row(frames, recording.scene))
     frames += 1
     if recording.scene.is_over() { break }
   }
 
-  io.save("{folder}/water.csv", rows, durable: false)
+  save_table(folder, rows)
   best = recording.best_scene()
-  save_picture("{folder}/best.ppm", best.stone)
+  save_best(folder, best)
+  summary(frames, fps, best)
+}
+
+fn summary(frames: Int, fps: FrameRate, best: Scene) -> Text {
   "frames: {frames}, at {fps} a second\n"
     + "most visible: {seconds_at(best.step).to_fixed(3)} s, "
     + "with {best.stone.wet_pixels.with_noun("wet pixel", "wet pixels")}"
+}
+
+fn save_table(folder: Path, rows: Str) { io.save("{folder}/water.csv", rows, durable: false) }
+
+fn save_frame(folder: Path, number: Int, scene: Scene) {
+  claim before io.save(_, file, _) { picture.depicts(file, scene.stone) }
+  claim if succeeds { io.save returned _ }
+
+  save_picture("{folder}/frame-{number.zero_pad(4)}.ppm", scene.stone)
+}
+
+fn save_best(folder: Path, scene: Scene) {
+  claim before io.save(_, file, _) { picture.depicts(file, scene.stone) }
+  claim if succeeds { io.save returned _ }
+
+  save_picture("{folder}/best.ppm", scene.stone)
 }
 
 fn save_picture(path: Path, stone: Stone) {
@@ -93,14 +150,14 @@ fn save_picture(path: Path, stone: Stone) {
 fn run(options: Options) {
   writing = read_script(options.script.path())
   folder = options.folder.path()
-  summary = {
+  report = {
     prepare_folder(folder, options.replace)
-    save_pictures(writing, options.fps, options.until, folder)
+    save_pictures(writing, options.fps, options.until.map(time => nearest_step(time)), folder)
   } catch io.Error(e) {
     fail Failure.write_failed("{e}")
   }
 
-  Console.print(summary)
+  Console.print(report)
 }
 
 fn report_error(exit_code: u8, message: Str) -> u8 {

@@ -145,3 +145,19 @@ test "a script that's wrong or missing is reported" with scenarios {
       == CommandResult { exit_code: 2, stderr: "water-writing: \"x\": no such file or folder\n" }
   })
 }
+
+test "of moments that tie, the first is pictured, even between frames" with scenarios {
+  with_tool(() => {
+    // The whole stone is soon wet, and then it only gets darker.
+    write_file("blot", "size 2 2\nbrush 2\nwarmth 70\ndip 0\nstroke\n0.1 1 1 1\n0.3 1 1 1")
+    _ = run_command("blot all --fps 120 --until 0.5")
+    frames = frames_in("all")
+    ties = frames.filter(frame => {
+      [1, 2, 3, 4].all(pixel => frame[frame.size - 3 * pixel] < frames[0][frame.size - 3 * pixel])
+    })
+
+    expect ties.size > 20 and ties[1] != ties[0] and ties[ties.size - 1] != ties[0]
+    _ = run_command("blot few --fps 1")
+    expect read_file_bytes("few/best.ppm") == ties[0]
+  })
+}
