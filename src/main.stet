@@ -43,15 +43,23 @@ fn read_script(path: Path) -> Script {
 // Frames that were left from a longer run would look like the end of this one.
 fn prepare_folder(folder: Path, may_replace: Bool) {
   claim if not may_replace { io.remove never called }
-  claim before io.remove(_, _) { last is_output_name(_) returned true }
+  claim before io.remove(path, _) {
+    last is_output_name(name) returned true and path == file_in(folder, name)
+  }
+
+  claim never uses files except [files.read, io.make_folders, io.remove]
 
   io.make_folders(folder)
   for name in io.list_names(folder) {
     if not is_output_name(name) { continue }
     if not may_replace { fail Failure.folder_in_use }
-    io.remove("{folder}/{name}", durable: false)
+    io.remove(file_in(folder, name), durable: false)
   }
 }
+
+fn file_in(folder: Path, name: Str) -> Path { "{folder}/{name}" }
+
+fn frame_name(number: Int) -> Text { "frame-{number.zero_pad(4)}.ppm" }
 
 fn is_output_name(name: Str) -> Bool {
   if name == "best.ppm" or name == "water.csv" { return true }
@@ -123,20 +131,28 @@ fn summary(frames: Int, fps: FrameRate, best: Scene) -> Text {
     + "with {best.stone.wet_pixels.with_noun("wet pixel", "wet pixels")}"
 }
 
-fn save_table(folder: Path, rows: Str) { io.save("{folder}/water.csv", rows, durable: false) }
+fn save_table(folder: Path, rows: Str) {
+  io.save(file_in(folder, "water.csv"), rows, durable: false)
+}
 
 fn save_frame(folder: Path, number: Int, scene: Scene) {
-  claim before io.save(_, file, _) { picture.depicts(file, scene.stone) }
+  claim before io.save(path, file, _) {
+    path == file_in(folder, frame_name(number)) and picture.depicts(file, scene.stone)
+  }
+
   claim if succeeds { io.save returned _ }
 
-  save_picture("{folder}/frame-{number.zero_pad(4)}.ppm", scene.stone)
+  save_picture(file_in(folder, frame_name(number)), scene.stone)
 }
 
 fn save_best(folder: Path, scene: Scene) {
-  claim before io.save(_, file, _) { picture.depicts(file, scene.stone) }
+  claim before io.save(path, file, _) {
+    path == file_in(folder, "best.ppm") and picture.depicts(file, scene.stone)
+  }
+
   claim if succeeds { io.save returned _ }
 
-  save_picture("{folder}/best.ppm", scene.stone)
+  save_picture(file_in(folder, "best.ppm"), scene.stone)
 }
 
 fn save_picture(path: Path, stone: Stone) {
