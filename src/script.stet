@@ -33,9 +33,34 @@ pub data Mistake { line: Int, message: Text }
 // A mistake in the line that's being read.
 data Problem { message: Text }
 
+// Each point is on the stone and later than the one before it, and no two strokes overlap in time.
+spec fn Script.is_in_order(self) -> Bool {
+  (every stroke in @strokes {
+    every index, point in stroke {
+      0.0 <= point.x <= F64(@width)
+        and 0.0 <= point.y <= F64(@height)
+        and 0.0 <= point.pressure <= 1.0
+        and (index == 0 or stroke[index - 1].time < point.time)
+    }
+  })
+    and every index in 1..@strokes.size {
+      if @strokes[index - 1].last() is some(end) and @strokes[index].first() is some(start) {
+        end.time <= start.time
+      }
+    }
+}
+
 pub fn parse(text: Str) -> Script {
+  // The hand relies on these to find the curve that it's on.
+  claim if succeeds {
+    result.is_in_order() and every stroke in result.strokes { stroke.size >= 2 }
+  }
+
   var script = Script {}, settings_seen = Set<Text>(), stroke_line = 0
   for index, line in text.trim_prefix("\u{feff}").lines() {
+    invariant script.is_in_order()
+    invariant every done in 0..script.strokes.size - 1 { script.strokes[done].size >= 2 }
+
     words = line.cut('#').0.words().list()
     if words.is_empty() { continue }
 
@@ -61,6 +86,10 @@ fn Script.check_last_stroke(self, line: Int) {
 }
 
 fn Script.read_line(edit self, words: [Str], edit settings_seen: Set<Text>) {
+  claim if succeeds and (old self).is_in_order() { @is_in_order() }
+  claim @strokes.size == old @strokes.size
+  claim every done in 0..@strokes.size - 1 { @strokes[done].size == (old @strokes)[done].size }
+
   match words {
     ["dip", time] => @dips.push(number(time, "a time", max_seconds))
     ["dip", ..] => fail Problem { message: "expected dip TIME" }
