@@ -3,7 +3,7 @@ import io
 import system
 import ./brush
 import ./ledger
-import ./moments { is_best, is_moment_of }
+import ./moments { is_best, is_moment_of, is_within_drying_time, shows_only_so_long }
 import ./picture
 import ./recording { Recording }
 import ./scene { Scene, nearest_step, seconds_at, steps_per_second }
@@ -88,6 +88,9 @@ fn save_pictures(writing: Script, fps: FrameRate, last: Int?, folder: Path) -> T
       or (last is some(step) and save_frame.calls.size * 120 / fps > step)
   }
 
+  // And they do end.
+  claim before save_frame(_, number, _) { is_within_drying_time(writing, number) }
+
   // The best moment is the one that's pictured, and the one that the summary is about.
   claim before save_best(_, scene) { is_best(writing, scene, last) }
   claim if succeeds {
@@ -100,10 +103,9 @@ fn save_pictures(writing: Script, fps: FrameRate, last: Int?, folder: Path) -> T
   loop {
     invariant frames == save_frame.calls.size
     invariant recording.scene.step == max(frames - 1, 0) * 120 / fps
+    invariant frames == 0 or not recording.scene.is_over()
 
-    // The frames come to an end: time passes until no script can have more to write, and from then
-    // on the stone loses water.
-    decreases (max(script.max_seconds * 120 + 2 - frames, 0), recording.scene.stone.water)
+    proof shows_only_so_long(writing, recording.scene)
 
     step = frames * steps_per_second / fps
     if last is some(limit) and step > limit {

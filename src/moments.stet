@@ -64,6 +64,30 @@ pub proof fn dries_away(script: Script, step: Size, wait: Size) {
   if wait > 0 { dries_away(script, step, wait - 1) } else { finishes_on_time(script, step) }
 }
 
+// The count is no more than the steps that `dries_away` allows, from any step after the last time.
+pub spec fn is_within_drying_time(script: Script, count: Int) -> Bool {
+  every step: Size {
+    if seconds_at(step) > last_time(script) and moment(script, step) is some(wet) {
+      count <= step + wet.stone.water
+    }
+  }
+}
+
+pub proof fn shows_only_so_long(script: Script, scene: Scene) {
+  require is_moment_of(script, scene)
+  claim scene.is_over() or is_within_drying_time(script, scene.step + 1)
+
+  prove every step: Size {
+    if not scene.is_over()
+        and seconds_at(step) > last_time(script)
+        and moment(script, step) is some(wet) {
+      scene.step < step + wet.stone.water
+    }
+  } by {
+    if step <= scene.step { dries_away(script, step, scene.step - step) }
+  }
+}
+
 proof fn finishes_on_time(script: Script, step: Int) {
   claim if moment(script, step) is some(scene) { scene.hand.finish_time == last_time(script) }
 

@@ -26,18 +26,8 @@ pub fn Recording.new(script: Script) -> Recording {
 pub fn Recording.advance_to(edit self, step: Int) {
   require step >= @scene.step
   claim @scene.step == step
-  claim if (old @scene).has_finished() {
-    @scene.stone.water <= max(old @scene.stone.water - (step - old @scene.step), 0)
-  }
 
-  while @scene.step < step {
-    invariant if (old @scene).has_finished() {
-      @scene.has_finished()
-        and @scene.stone.water <= max(old @scene.stone.water - (@scene.step - old @scene.step), 0)
-    }
-
-    @advance()
-  }
+  while @scene.step < step { @advance() }
 }
 
 fn Recording.advance(edit self) {
