@@ -99,3 +99,66 @@ test "skipping the dry runs changes nothing" (drops: List<(u8, u16)>, porosity: 
 
   expect quick.spots == thorough.spots
 }
+
+// Spreads as the stone should, but with no short cuts: every pixel, to each of its neighbors.
+fn spread_plainly(edit spots: List<Spot>, grains: [Grain], width: Int, is_backward: Bool) {
+  for index in 0..spots.size {
+    from = if is_backward { spots.size - 1 - index } else { index }
+    source = spots[from]
+    for (across, down) in [(-1, 0), (1, 0), (0, -1), (0, 1)] {
+      (column, row) = (from % width + across, from / width + down)
+      if not (0 <= column < width and 0 <= row < spots.size / width) { continue }
+      to = row * width + column
+      film = runoff(source, grains[from], spots[to], grains[to])
+      soaked = seepage(source, spots[to], grains[to])
+      spots[from] = Spot { film: spots[from].film - film, soaked: spots[from].soaked - soaked }
+      spots[to] = Spot { film: spots[to].film + film, soaked: spots[to].soaked + soaked }
+    }
+  }
+}
+
+type Across = Int where 1 <= it <= 40
+type Down = Int where 1 <= it <= 4
+type Drops = List<(u8, u16)> where it.size <= 12
+
+fn expect_plain_stone(width: Across, height: Down, drops: Drops, porosity: script.Porosity) {
+  grains = paving.lay(script.Script { width, height, porosity })
+  var stone = Stone.new(width, height, grains), spots = List.filled(grains.size, Spot {})
+  for step in 0..60 {
+    if drops.get(step) is some((place, amount)) {
+      stone.pour(Int(place) % spots.size, Int(amount) * 20)
+      spots[Int(place) % spots.size].film += Int(amount) * 20
+    }
+
+    stone.wait(1)
+    spread_plainly(edit spots, grains, width, is_backward: step % 2 == 0)
+    for at, grain in grains { spots[at] = evaporated(soaked_in(spots[at], grain), grain) }
+    expect stone.spots == spots
+  }
+}
+
+test "the stone agrees with one that takes no short cuts" (
+  width: Across,
+  height: Down,
+  drops: Drops,
+  porosity: script.Porosity,
+) {
+  expect_plain_stone(width, height, drops, porosity)
+}
+
+test "they agree in every corner, where a stain is faint and where it's a puddle" {
+  corner = each(0, 10, 33, 43)
+  expect_plain_stone(11, 4, [(u8(corner), u16(each(900, 60_000)))], each(0, 5, 100))
+}
+
+test "pores never hold more than they can, however full their neighbors are" {
+  tight = Grain { ..plain, pores: 2000 }
+  var stone = Stone.new(2, 1, [Grain { ..plain, thirst: 60_000 }, tight])
+  stone.pour(0, 50_000)
+  for _ in 0..20 {
+    stone.wait(1)
+    expect stone.spots[1].soaked <= 2000
+  }
+
+  expect stone.spots[1].soaked > 1900
+}
