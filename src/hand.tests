@@ -64,3 +64,34 @@ test "she finishes with her latest dip or point, wherever it's written" {
   expect hand_of("dip 9\ndip 3\n{line}").finish_time == 9.0
   expect hand_of("{line}stroke\n4 0 0 1\n5 0 0 1\ndip 3").finish_time == 5.0
 }
+
+type Tick = Int where 0 <= it <= 480  // in 240ths of a second, so half fall on a step's edge
+
+test "step by step, each dip happens once and each stroke takes all its time" (
+  ticks: List<Tick>,
+  dips: List<Tick>,
+) {
+  var times = ticks.sorted(), text = "", writing_time = 0.0
+  times.dedup()
+  for stroke in times.chunks(3).filter(stroke => stroke.size >= 2) {
+    text.add("stroke\n")
+    for tick in stroke { text.add("{F64(tick) / 240.0} {tick % 7} {tick % 5} 1\n") }
+    writing_time += F64(stroke[stroke.size - 1] - stroke[0]) / 240.0
+  }
+
+  for tick in dips { text.add("dip {F64(tick) / 240.0}\n") }
+  hand = hand_of(text)
+  var seconds = 0.0
+  for step in 0..=241 {
+    actions = hand.actions(F64(step) / 120.0, F64(step + 1) / 120.0)
+    expect actions.count(action => action == :dip) == dips.count(tick => tick / 2 == step)
+    seconds += dabs_in(actions).sum(dab => dab.seconds)
+  }
+
+  expect (seconds - writing_time).abs() < 1e-9
+}
+
+test "a dip in the middle of a step neither repeats nor skips any of the stroke" {
+  dabs = dabs_in(hand_of("dip 1.504\n{line}").actions(1.5, 1.51))
+  expect dabs.sum(dab => dab.seconds).is_near(0.01, 1e-9)
+}

@@ -69,3 +69,38 @@ test "a dip at the very last moment still happens" {
   while not scene.is_over() { scene.advance() }
   expect scene.dipped > 0
 }
+
+test "each step plays its own 120th of a second, and then spreads and dries" {
+  writing = script.parse("size 9 5\nbrush 3\ndip 0\ndip 9.001\nstroke\n0.004 1 1 1\n10 8 4 0.5")
+  hand = Hand.new(writing)
+  var scene = Scene.new(writing), brush = Brush.new(writing)
+  var stone = Stone.new(9, 5, paving.lay(writing))
+  for step in 0..1300 {
+    for action in hand.actions(F64(step) / 120.0, F64(step + 1) / 120.0) {
+      match action {
+        :dip => _ = brush.dip()
+        :drag(dab) => brush.drag(edit stone, dab)
+      }
+    }
+
+    stone.spread()
+    _ = stone.dry()
+    scene.advance()
+    expect scene.stone.spots == stone.spots and scene.brush.loads == brush.loads
+  }
+}
+
+test "the tiniest times, moves and pressures can be played" {
+  tiny = each("5e-324", "1e-310", "1e-160", "1e-17")
+  points = "-0 0 0 1\n{tiny} {each(tiny, "9")} {tiny} {tiny}\n0.1 0 -0 1"
+  scene = scene_at("size 9 9\nbrush 4\ndip -0\ndip {tiny}\nstroke\n{points}", 15)
+  expect scene.has_finished() and scene.stone.water > 0
+}
+
+test nearest_step {
+  0.0     => 0
+  0.004   => 0
+  0.005   => 1
+  0.35    => 42
+  86400.0 => 10_368_000
+}
