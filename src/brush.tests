@@ -88,3 +88,47 @@ test "the smallest and largest brushes work" {
   brush.drag(edit stone, Dab { x: 200.0, y: 30.0, pressure: 1.0, travel: 0.5, seconds: 0.01 })
   expect taken > 0 and brush.water() + stone.water == taken
 }
+
+fn press(edit brush: Brush, x: F64, y: F64, travel: F64, seconds: F64 = 0.0) -> Stone {
+  var stone = bare_stone()
+  brush.drag(edit stone, Dab { x, y, pressure: 1.0, travel, seconds })
+  stone
+}
+
+test "a dab surrounds the handle" {
+  var brush = dipped()
+  marks = List.filled_by(400 * 60, at => at)
+  stone = press(edit brush, 200.0, 30.0, 1.0)
+  touched = marks.filter(at => stone.spots[at].film > 0)
+  expect touched.size > 500
+  expect (touched.sum(at => at % 400) / touched.size - 200).abs() <= 1
+  expect (touched.sum(at => at / 400) / touched.size - 30).abs() <= 1
+  expect touched.all(at => (at % 400 - 200).abs() <= 25 and (at / 400 - 30).abs() <= 25)
+}
+
+test "a full brush leaves 130,000 units on each pixel, and a tiring one less" {
+  var brush = dipped()
+  expect press(edit brush, 200.0, 30.0, 1.0).water / 40 / 100 == 1300
+  for index, bristle in brush.bristles { brush.loads[index] = bristle.capacity / 2 }
+  expect press(edit brush, 200.0, 30.0, 1.0).water / 40 / 1000 == 91
+}
+
+test "a resting brush oozes" {
+  var resting = dipped(), moving = dipped()
+  expect press(edit resting, 200.0, 30.0, 0.0, seconds: 1.0).spots
+    == press(edit moving, 200.0, 30.0, 45.0).spots
+}
+
+test "bristles over the edge keep their water, and the others write as usual" {
+  var over_edge = dipped(), inside = dipped()
+  half = press(edit over_edge, 200.0, 0.0, 1.0)
+  whole = press(edit inside, 200.0, 30.0, 1.0)
+  expect half.spots[..30 * 400] == whole.spots[30 * 400..]
+  expect over_edge.dip() == half.water and half.water < whole.water
+}
+
+test "a dip usually lasts 25 widths, and the seed chooses the hair" {
+  usual = Brush.new(Script { brush_width: 12 }).bristles
+  expect usual == Brush.new(Script { brush_width: 12, bristles: 88, reach: 300 }).bristles
+  expect usual != Brush.new(Script { brush_width: 12, seed: 2 }).bristles
+}

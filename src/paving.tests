@@ -21,3 +21,14 @@ test "porous stone holds more, and warm stone dries faster" {
     expect grain.pores > usual[at].pores and grain.drying > usual[at].drying
   }
 }
+
+test "14 more degrees dry it twice as fast" {
+  cool = each(0, 28, 56)
+  rates = [cool, cool + 14].map(warmth => patch(warmth: warmth).sum(grain => Int(grain.drying)))
+  expect 195 * rates[0] <= 100 * rates[1] <= 208 * rates[0]
+}
+
+test "a larger picture shows more of the same pavement" {
+  large = lay(Script { width: 33, height: 14 })
+  for at, grain in patch() { expect grain == large[at / 20 * 33 + at % 20] }
+}

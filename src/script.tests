@@ -77,3 +77,10 @@ test "any text is either read or refused at one of its lines" (text: Text) {
     return
   }
 }
+
+test "a point may be anywhere on the stone, whichever side is longer" {
+  (width, height) = each((3, 50), (50, 3))
+  start = "size {width} {height}\nstroke\n0 0 0 0\n"
+  expect mistake_in("{start}1 {width} {height} 1") == "none"
+  expect mistake_in("{start}1 0 {height}.1 1") == "4: y must be a number from 0 to {height}"
+}
