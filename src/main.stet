@@ -134,6 +134,10 @@ fn summary(frames: Int, fps: FrameRate, best: Scene) -> Text {
 }
 
 fn save_table(folder: Path, rows: Str) {
+  // So it can't replace a picture.
+  claim before io.save(path, _, _) { path == file_in(folder, "water.csv") }
+  claim never uses files except [io.save]
+
   io.save(file_in(folder, "water.csv"), rows, durable: false)
 }
 
@@ -143,6 +147,7 @@ fn save_frame(folder: Path, number: Int, scene: Scene) {
   }
 
   claim if succeeds { io.save returned _ }
+  claim never uses files except [save_picture]
 
   save_picture(file_in(folder, frame_name(number)), scene.stone)
 }
@@ -153,6 +158,7 @@ fn save_best(folder: Path, scene: Scene) {
   }
 
   claim if succeeds { io.save returned _ }
+  claim never uses files except [save_picture]
 
   save_picture(file_in(folder, "best.ppm"), scene.stone)
 }

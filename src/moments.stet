@@ -40,6 +40,14 @@ pub spec fn is_best(script: Script, chosen: Scene, last: Int?) -> Bool {
   }
 }
 
+// Claims use `is_over`, so this says what it has to mean.
+pub proof fn is_over_on_time(script: Script, scene: Scene) {
+  require is_moment_of(script, scene)
+  claim scene.is_over() == (seconds_at(scene.step) > last_time(script) and wet_count(scene) == 0)
+
+  finishes_on_time(script, scene.step)
+}
+
 // So ending the frames then can't cut off any writing, or miss a better moment.
 pub proof fn stays_over(script: Script, end: Int, later: Int) {
   require 0 <= end <= later
