@@ -80,13 +80,7 @@ pub fn Scene.advance_to(edit self, step: Int) {
     if is_moment_of(script, old self) { is_moment_of(script, self) }
   }
 
-  while @step < step {
-    invariant every script: Script {
-      if is_moment_of(script, old self) { is_moment_of(script, self) }
-    }
-
-    @advance()
-  }
+  while @step < step { @advance() }
 }
 
 // The last dip and the last point are past.

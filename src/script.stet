@@ -58,7 +58,6 @@ pub fn parse(text: Str) -> Script {
 
   var script = Script {}, settings_seen = Set<Text>(), stroke_line = 0
   for index, line in text.trim_prefix("\u{feff}").lines() {
-    invariant script.is_in_order()
     invariant every done in 0..script.strokes.size - 1 { script.strokes[done].size >= 2 }
 
     words = line.cut('#').0.words().list()
