@@ -44,18 +44,35 @@ starts dry, so dip it first. These settings come before the strokes, and each ma
 
 ## What's proved, and what's tested
 
-Proved, for every script:
-- After every step, the water that was dipped equals what's in the bristles, on the stone and in the
-  air. Soaking, seeping and pooling lose none.
-- Only a bristle's touch adds water to the stone. It adds just what that bristle loses, and a dry
-  one changes nothing. No bristle gains water as it's dragged.
-- No moment has more visibly wet pixels than the chosen one, and every earlier one has fewer.
-- A visibly wet pixel is colored darker than dry stone, and any other exactly like dry stone.
-- Stone that holds any water gives some to the air at every step.
+These are proved for every script. They say nothing of a run that has stopped with a panic.
 
-Checked on every run: `best.ppm` is drawn by playing the script again, and must have the count of
-wet pixels that was chosen.
+- **No water goes missing.** After every step, the water that was dipped equals what's in the
+  bristles, on the stone and in the air. A dip fills every bristle. Writing those amounts in
+  `water.csv` is only tested.
+- **A dry bristle leaves no mark,** even among wet ones. Only a bristle's touch adds water to the
+  stone, each pixel gains just what the bristles over it lost, and no bristle gains any as it's
+  dragged. Which pixel a bristle is over, and that a wet one gives water and how much, are only tested.
+- **The chosen moment is the best.** No moment has more visibly wet pixels, even after the frames
+  have ended, and every earlier one has fewer. With `--until`, that's among the moments until then.
+  `best.ppm` is drawn from that very moment, and the summary is made from it. Its wording is only
+  tested.
+- **What's counted is what you see.** Each picture that's saved is a whole PPM of the stone's size.
+  A visibly wet pixel is darker than dry stone, and any other is exactly like dry stone. How much
+  darker is only tested.
+- **The writing dries away.** After the last dip and point, nothing is added, and the stone loses
+  water at every step until it has none. Once no pixel shows, none shows again. The frames end with
+  the first one that's so, or at `--until`. The proved limit on the wait is loose, at one step for
+  each unit of water, so how fast it really dries is only tested.
+- **Each frame shows its own time.** The frames are numbered without a gap, and the water in each
+  depends on nothing but the script and that time. That a second run saves the same bytes is only
+  tested.
+- **A script that's accepted** has strokes of two points or more, on the stone and in order of time.
+  That its numbers are read rightly, and that a good script is accepted, are only tested.
+- **Nothing is removed without `--replace`,** and then only a file in the folder whose name was
+  recognized as a frame's, `best.ppm` or `water.csv`. Recognizing the names is only tested.
 
-Only tested: reading the script, where and when the bristles touch, that a dip fills them, how
-streaks, stains and pools take shape, that a run ends and repeats exactly, and what goes in which
-file. That no arithmetic overflows and no index is out of range is partly checked at run time.
+Also only tested: passing on the options, where and when the brush moves and dips, the look of the
+paving, and how streaks, stains and pools take shape. The stone's short cuts are tested against a
+version that takes none.
+
+Checked at run time: any overflow or index that the compiler couldn't rule out. It would stop the run.
