@@ -127,6 +127,15 @@ test "an earlier run's files are kept, unless --replace is given" with scenarios
   })
 }
 
+test "frames that are numbered as no run would number them are left alone" with scenarios {
+  with_tool(() => {
+    _ = run_command("dash out --until 0")
+    write_file("out/frame-00001.ppm", "mine")
+    expect run_command("dash out --until 0 --replace").exit_code == 0
+    expect read_file("out/frame-00001.ppm") == "mine"
+  })
+}
+
 test "a folder that can't be made is reported" with scenarios {
   with_tool(() => {
     result = run_command("dash bad")
