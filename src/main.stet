@@ -61,7 +61,14 @@ fn file_in(folder: Path, name: Str) -> Path { "{folder}/{name}" }
 
 fn frame_name(number: Int) -> Text { "frame-{number.zero_pad(4)}.ppm" }
 
+spec fn is_frame_name(name: Str) -> Bool {
+  any number: Int { number >= 0 and name == frame_name(number) }
+}
+
 fn is_output_name(name: Str) -> Bool {
+  // These are just the names that a run could save, so none of hers that only looks like one.
+  claim result == (name == "best.ppm" or name == "water.csv" or is_frame_name(name))
+
   if name == "best.ppm" or name == "water.csv" { return true }
   name.strip_prefix("frame-")?.strip_suffix(".ppm") is some(digits)
     and digits.size >= 4
