@@ -68,8 +68,8 @@ These are proved for every script. They say nothing of a run that has stopped wi
   tested.
 - **A script that's accepted** has strokes of two points or more, on the stone and in order of time.
   That its numbers are read rightly, and that a good script is accepted, are only tested.
-- **Nothing is removed without `--replace`,** and then only a file in the folder whose name was
-  recognized as a frame's, `best.ppm` or `water.csv`. Recognizing the names is only tested.
+- **Nothing is removed without `--replace`,** and then only what's in the folder under a name that
+  a run could save: a frame's, `best.ppm` or `water.csv`.
 
 Also only tested: passing on the options, where and when the brush moves and dips, the look of the
 paving, and how streaks, stains and pools take shape. The stone's short cuts are tested against a

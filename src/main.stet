@@ -70,9 +70,9 @@ fn is_output_name(name: Str) -> Bool {
   claim result == (name == "best.ppm" or name == "water.csv" or is_frame_name(name))
 
   if name == "best.ppm" or name == "water.csv" { return true }
-  name.strip_prefix("frame-")?.strip_suffix(".ppm") is some(digits)
-    and digits.size >= 4
-    and digits.bytes.all(byte => byte.is_digit())
+  name.strip_prefix("frame-")?.strip_suffix(".ppm")?.to_int() is some(number)
+    and number >= 0
+    and name == frame_name(number)
 }
 
 // Saves frames until the writing has all gone, or the step `last` is past. Returns a summary.

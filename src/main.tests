@@ -181,6 +181,9 @@ test is_output_name {
   "frame-0000.ppm"     => true
   "frame-10368000.ppm" => true
   "frame-999.ppm"      => false
+  "frame-00001.ppm"    => false
+  "frame--001.ppm"     => false
+  "frame-+001.ppm"     => false
   "frame-00a0.ppm"     => false
   "my-frame-0000.ppm"  => false
   "frame-0000.ppm.bak" => false
