@@ -136,6 +136,17 @@ test "frames that are numbered as no run would number them are left alone" with 
   })
 }
 
+test "a script that has the name of a file to be saved is kept" with scenarios {
+  option = each("", "--replace")
+  with_tool(() => {
+    _ = run_command("dash out --until 0")
+    write_file("out/water.csv", dash)
+    result = run_command("out/water.csv out --until 0 {option}")
+    expect read_file("out/water.csv") == dash and frames_in("out").size == 1
+    expect result.exit_code == 2
+  })
+}
+
 test "a folder that can't be made is reported" with scenarios {
   with_tool(() => {
     result = run_command("dash bad")
