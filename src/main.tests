@@ -1,4 +1,5 @@
 // These tests run the real main on a simulated machine.
+import file_details
 import server/scenarios { CommandResult, read_file, read_file_bytes, run_command, write_file }
 
 const dash = """
@@ -144,6 +145,31 @@ test "a script that has the name of a file to be saved is kept" with scenarios {
     result = run_command("out/water.csv out --until 0 {option}")
     expect read_file("out/water.csv") == dash and frames_in("out").size == 1
     expect result.exit_code == 2
+  })
+}
+
+test "no run changes its script, whatever it's called and however it's reached" with scenarios {
+  name = each("best.ppm", "water.csv", "frame-0000.ppm", "frame-0900.ppm", "strokes.txt")
+  paths =
+    each("out/{name} out", "./out/{name} out/", "link out", "out/{name} door", "door/{name} out")
+  option = each("", "--replace")
+  with_tool(() => {
+    write_file("out/{name}", dash)
+    file_details.make_symlink_below(io.Folder.open_to_edit("."), "link", "out/{name}")
+    file_details.make_symlink("out", "door")
+    result = run_command("{paths} --until 0 {option}")
+    expect read_file("out/{name}") == dash
+    expect result.exit_code == if name == "strokes.txt" { 0 } else { 2 }
+  })
+}
+
+test "--replace removes a link in the folder, and not what it leads to" with scenarios {
+  with_tool(() => {
+    write_file("out/notes.txt", "mine")
+    file_details.make_symlink(each("../dash", "../bad", "../missing"), "out/best.ppm")
+    expect run_command("dash out --until 0 --replace").exit_code == 0
+    expect read_file_bytes("out/best.ppm") == frames_in("out")[0]
+    expect read_file("dash") == dash and read_file("bad") == "\nwarmth 900"
   })
 }
 
