@@ -15,6 +15,8 @@ chosen moment, whose time is printed, and `water.csv` says where the water is in
 | `--until SECONDS` | Stop then, even if writing still shows |
 | `--replace` | First remove an earlier run's files from the folder. Without it, such a folder is refused |
 
+A folder is also refused if the script is in it under one of those files' names.
+
 It exits with 1 for a mistake in the script, with 2 for a wrong option, a script that can't be read
 or a folder that's refused, and with 3 if it can't save.
 
@@ -69,7 +71,7 @@ These are proved for every script. They say nothing of a run that has stopped wi
 - **A script that's accepted** has strokes of two points or more, on the stone and in order of time.
   That its numbers are read rightly, and that a good script is accepted, are only tested.
 - **Nothing is removed without `--replace`,** and then only what's in the folder under a name that
-  a run could save: a frame's, `best.ppm` or `water.csv`.
+  a run could save: a frame's, `best.ppm` or `water.csv`. That it spares the script is only tested.
 
 Also only tested: passing on the options, where and when the brush moves and dips, the look of the
 paving, and how streaks, stains and pools take shape. The stone's short cuts are tested against a

@@ -33,7 +33,7 @@ type FrameRate = Int where 1 <= it <= steps_per_second
 type Seconds = F64 where 0.0 <= it <= F64(script.max_seconds), "must be from 0 to 86400"
 
 // Each case holds the message for the user.
-type Failure = bad_script(Text) | read_failed(Text) | write_failed(Text) | folder_in_use
+type Failure = bad_script(Text) | read_failed(Text) | write_failed(Text) | folder_refused(Text)
 
 fn read_script(path: Path) -> Script {
   text = io.read_text(path) catch e { fail Failure.read_failed("{e}") }
@@ -41,7 +41,7 @@ fn read_script(path: Path) -> Script {
 }
 
 // Frames that were left from a longer run would look like the end of this one.
-fn prepare_folder(folder: Path, may_replace: Bool) {
+fn prepare_folder(folder: Path, script_path: Path, may_replace: Bool) {
   claim if not may_replace { io.remove never called }
   claim before io.remove(path, _) {
     last is_output_name(name) returned true and path == file_in(folder, name)
@@ -50,11 +50,27 @@ fn prepare_folder(folder: Path, may_replace: Bool) {
   claim never uses files except [files.read, io.make_folders, io.remove]
 
   io.make_folders(folder)
+  if output_name_of_script(folder, script_path) is some(name) {
+    fail Failure.folder_refused("the script is the folder's {name}, which a run would replace")
+  }
+
   for name in io.list_names(folder) {
     if not is_output_name(name) { continue }
-    if not may_replace { fail Failure.folder_in_use }
+    if not may_replace {
+      fail Failure.folder_refused(
+        "the folder has an earlier run's files; add --replace to remove them"
+      )
+    }
+
     io.remove(file_in(folder, name), durable: false)
   }
+}
+
+// Compares the files themselves, since a link can give the script another path.
+fn output_name_of_script(folder: Path, script_path: Path) -> Text? {
+  script_file = try io.stat(script_path)
+  io.list(folder)
+    .first_where(entry => is_output_name(entry.name) and entry.stat.is_same_file(script_file))?.name
 }
 
 fn file_in(folder: Path, name: Str) -> Path { "{folder}/{name}" }
@@ -182,7 +198,7 @@ fn run(options: Options) {
   writing = read_script(options.script.path())
   folder = options.folder.path()
   report = {
-    prepare_folder(folder, options.replace)
+    prepare_folder(folder, options.script.path(), options.replace)
     save_pictures(writing, options.fps, options.until.map(time => nearest_step(time)), folder)
   } catch io.Error(e) {
     fail Failure.write_failed("{e}")
@@ -202,8 +218,7 @@ fn main() -> u8 {
       :bad_script(message) => report_error(1, message)
       :read_failed(message) => report_error(2, message)
       :write_failed(message) => report_error(3, message)
-      :folder_in_use =>
-        report_error(2, "the folder has an earlier run's files; add --replace to remove them")
+      :folder_refused(message) => report_error(2, message)
     }
   }
 

@@ -144,7 +144,10 @@ test "a script that has the name of a file to be saved is kept" with scenarios {
     write_file("out/water.csv", dash)
     result = run_command("out/water.csv out --until 0 {option}")
     expect read_file("out/water.csv") == dash and frames_in("out").size == 1
-    expect result.exit_code == 2
+    expect result == CommandResult {
+      exit_code: 2,
+      stderr: "water-writing: the script is the folder's water.csv, which a run would replace\n",
+    }
   })
 }
 
