@@ -176,6 +176,19 @@ test "--replace removes a link in the folder, and not what it leads to" with sce
   })
 }
 
+test "two runs at once leave what they would one after the other" with scenarios {
+  first = each("", "--replace")
+  second = each("", "--replace")
+  has_earlier_run = each(false, true)
+  with_tool(() => {
+    write_file("blank", "size 2 2")
+    if has_earlier_run { _ = run_command("dash out --fps 4 --until 0.5") }
+    scenarios.check_concurrent("dash out --fps 2 --until 0.5 {first}", "blank out {second}", busy: [
+      "another run",
+    ])
+  })
+}
+
 test "a folder that can't be made is reported" with scenarios {
   with_tool(() => {
     result = run_command("dash bad")
