@@ -32,3 +32,4 @@
   keep the counts of water within 64 bits, and the stone within about 2 GB of memory.
 - Slabs, grain and seeping have a fixed size in pixels, so a larger picture shows more pavement.
 - A run that fails to save leaves the frames that it had saved.
+- On a disk that has no locks, a run goes ahead, and can't keep another out of its folder.

@@ -15,7 +15,8 @@ chosen moment, whose time is printed, and `water.csv` says where the water is in
 | `--until SECONDS` | Stop then, even if writing still shows |
 | `--replace` | First remove an earlier run's files from the folder. Without it, such a folder is refused |
 
-A folder is also refused if the script is in it under one of those files' names.
+Even with `--replace`, a folder is refused while another run is saving in it, or if the script is in
+it under the name of a file that a run saves.
 
 It exits with 1 for a mistake in the script, with 2 for a wrong option, a script that can't be read
 or a folder that's refused, and with 3 if it can't save.
@@ -73,8 +74,8 @@ These are proved for every script. They say nothing of a run that has stopped wi
 - **Nothing is removed without `--replace`,** and then only what's in the folder under a name that
   a run could save: a frame's, `best.ppm` or `water.csv`. That it spares the script is only tested.
 
-Also only tested: passing on the options, where and when the brush moves and dips, the look of the
-paving, and how streaks, stains and pools take shape. The stone's short cuts are tested against a
-version that takes none.
+Also only tested: passing on the options, keeping two runs apart, where and when the brush moves and
+dips, the look of the paving, and how streaks, stains and pools take shape. The stone's short cuts
+are tested against a version that takes none.
 
 Checked at run time: any overflow or index that the compiler couldn't rule out. It would stop the run.

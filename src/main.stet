@@ -13,8 +13,8 @@ import ./stone { Stone }
 // Only a bristle's touch puts water on the stone.
 claim never uses Stone.pour except [brush.touch]
 
-// Files are removed and saved only under these two functions' claims.
-claim never uses files except [files.read, prepare_folder, save_pictures]
+// Files are removed and saved only under these functions' claims.
+claim never uses files except [files.read, lock_folder, clear_folder, save_pictures]
 
 // Pictures water writing on stone as it spreads, pools and dries away.
 data Options {
@@ -40,16 +40,30 @@ fn read_script(path: Path) -> Script {
   script.parse(text) catch e { fail Failure.bad_script("line {e.line}: {e.message}") }
 }
 
+// Makes the folder, and keeps other runs out of it until the lock is dropped. On a disk that has no
+// locks, it returns none and the run goes on without one.
+fn lock_folder(folder: Path) -> io.Lock? {
+  claim never uses files except [io.make_folders, io.lock]
+
+  io.make_folders(folder)
+  io.lock("{folder}/", 0s) catch e {
+    match e.reason {
+      :busy => fail Failure.folder_refused("another run is saving in the folder")
+      :unsupported => return none
+      else => fail e
+    }
+  }
+}
+
 // Frames that were left from a longer run would look like the end of this one.
-fn prepare_folder(folder: Path, script_path: Path, may_replace: Bool) {
+fn clear_folder(folder: Path, script_path: Path, may_replace: Bool) {
   claim if not may_replace { io.remove never called }
   claim before io.remove(path, _) {
     last is_output_name(name) returned true and path == file_in(folder, name)
   }
 
-  claim never uses files except [files.read, io.make_folders, io.remove]
+  claim never uses files except [files.read, io.remove]
 
-  io.make_folders(folder)
   if output_name_of_script(folder, script_path) is some(name) {
     fail Failure.folder_refused("the script is the folder's {name}, which a run would replace")
   }
@@ -198,7 +212,8 @@ fn run(options: Options) {
   writing = read_script(options.script.path())
   folder = options.folder.path()
   report = {
-    prepare_folder(folder, options.script.path(), options.replace)
+    _lock = lock_folder(folder)
+    clear_folder(folder, options.script.path(), options.replace)
     save_pictures(writing, options.fps, options.until.map(time => nearest_step(time)), folder)
   } catch io.Error(e) {
     fail Failure.write_failed("{e}")

@@ -189,6 +189,13 @@ test "two runs at once leave what they would one after the other" with scenarios
   })
 }
 
+test "a disk that has no locks can still be saved on" with scenarios {
+  with_tool(() => {
+    scenarios.main_host().edit_disk(disk => { disk.has_flock = false })
+    expect run_command("dash out --until 0").exit_code == 0 and frames_in("out").size == 1
+  })
+}
+
 test "a folder that can't be made is reported" with scenarios {
   with_tool(() => {
     result = run_command("dash bad")
