@@ -66,16 +66,16 @@ These are proved for every script. They say nothing of a run that has stopped wi
   water at every step until it has none. Once no pixel shows, none shows again. The frames end with
   the first one that's so, or at `--until`. The proved limit on the wait is loose, at one step for
   each unit of water, so how fast it really dries is only tested.
-- **Each frame shows its own time.** The frames are numbered without a gap, and the water in each
-  depends on nothing but the script and that time. That a second run saves the same bytes is only
-  tested.
+- **Each frame shows its own time.** The frames are numbered without a gap, no two have the same
+  name, and the water in each depends on nothing but the script and that time. That a second run
+  saves the same bytes is only tested.
 - **A script that's accepted** has strokes of two points or more, on the stone and in order of time.
   That its numbers are read rightly, and that a good script is accepted, are only tested.
 - **Nothing is removed without `--replace`,** and then only what's in the folder under a name that
   a run could save: a frame's, `best.ppm` or `water.csv`. That it spares the script is only tested.
 
-Also only tested: passing on the options, keeping two runs apart, where and when the brush moves and
-dips, the look of the paving, and how streaks, stains and pools take shape. The stone's short cuts
-are tested against a version that takes none.
+Also only tested: passing on the paths, `--fps` and `--until`, keeping two runs apart, where and when
+the brush moves and dips, the look of the paving, and how streaks, stains and pools take shape. The
+stone's short cuts are tested against a version that takes none.
 
 Checked at run time: any overflow or index that the compiler couldn't rule out. It would stop the run.

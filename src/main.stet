@@ -91,6 +91,12 @@ fn file_in(folder: Path, name: Str) -> Path { "{folder}/{name}" }
 
 fn frame_name(number: Int) -> Text { "frame-{number.zero_pad(4)}.ppm" }
 
+// So a frame is never saved over another of the run's files.
+pub proof fn frame_names_differ(first: Int, second: Int) {
+  claim frame_name(first) != "best.ppm" and frame_name(first) != "water.csv"
+  claim if frame_name(first) == frame_name(second) { first == second }
+}
+
 spec fn is_frame_name(name: Str) -> Bool {
   any number: Int { number >= 0 and name == frame_name(number) }
 }
@@ -209,6 +215,8 @@ fn save_picture(path: Path, stone: Stone) {
 }
 
 fn run(options: Options) {
+  claim if not options.replace { io.remove never called }
+
   writing = read_script(options.script.path())
   folder = options.folder.path()
   report = {
