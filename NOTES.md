@@ -5,6 +5,17 @@
   does, so the frame rate can't change the choice, and the chosen moment may fall between frames.
 - **What is visibly wet?** Here it's a pixel that holds at least a fixed amount of water, on the
   surface and in the pores together.
+- **Should `--replace` spare a file of yours that has exactly a run's name?** It goes by the name,
+  so it removes your own `best.ppm` or `frame-2027.ppm` too. Sparing those would take a list, kept in
+  the folder, of what each run saved.
+- **Should a script that writes nothing be refused?** Here an empty one, one with no dip, or one
+  whose lines end in a lone CR after a first comment gives blank frames and exits with 0. With
+  `--replace`, those take the place of the earlier run.
+- **Should a wide brush make a solid dot?** Here a resting brush gives less to each pixel the wider
+  it is. A dot of 0.1 s is solid at `brush 40`, speckled at 100 to 200, and all but unseen at 500.
+  Resting bristles could give more, which would also use up a dip sooner.
+- **Should frames' names have more digits?** Here `frame-10000.ppm` follows `frame-9999.ppm`, after
+  83 s at 120 a second. A tool that counts reads them rightly, but one that sorts names doesn't.
 
 ## Rules that must always hold
 1. No water goes missing, and none comes from nowhere. Every whole unit that I dipped is in the
@@ -15,6 +26,8 @@
    visibly wet.
 5. My writing always dries away in the end.
 6. The same script always gives the same pictures.
+7. A run never removes my script, or a file whose name no run could have saved.
+8. Two runs never save in one folder at once, if its disk has locks.
 
 ## Other rules
 - A pixel is visibly wet from 6,000 units. A full brush leaves about 130,000 on each pixel.
@@ -29,7 +42,10 @@
   off the edge.
 - A stroke has at least two points, each later than the last, and strokes can't overlap in time.
 - Times are from 0 to 86,400 seconds. That limit and the settings' ranges aren't from the spec. They
-  keep the counts of water within 64 bits, and the stone within about 2 GB of memory.
+  keep the counts of water within 64 bits, and a run on the largest stone within about 4.5 GB of
+  memory.
 - Slabs, grain and seeping have a fixed size in pixels, so a larger picture shows more pavement.
-- A run that fails to save leaves the frames that it had saved.
-- On a disk that has no locks, a run goes ahead, and can't keep another out of its folder.
+- A run that fails to save, or is stopped, leaves the frames that it had saved. `water.csv` and
+  `best.ppm` are saved last.
+- If the summary can't be printed, the run exits with 101, with all of its files saved.
+- On a disk that has no locks, a run goes ahead without one.

@@ -72,10 +72,11 @@ These are proved for every script. They say nothing of a run that has stopped wi
 - **A script that's accepted** has strokes of two points or more, on the stone and in order of time.
   That its numbers are read rightly, and that a good script is accepted, are only tested.
 - **Nothing is removed without `--replace`,** and then only what's in the folder under a name that
-  a run could save: a frame's, `best.ppm` or `water.csv`. That it spares the script is only tested.
+  a run could save: a frame's, `best.ppm` or `water.csv`. That the script is spared is only
+  tested.
 
-Also only tested: passing on the paths, `--fps` and `--until`, keeping two runs apart, where and when
-the brush moves and dips, the look of the paving, and how streaks, stains and pools take shape. The
-stone's short cuts are tested against a version that takes none.
+Also only tested: passing on the paths, `--fps` and `--until`, keeping two runs apart, where and
+when the brush moves and dips, the look of the paving, and how streaks, stains and pools take shape.
+The stone's short cuts are tested against a version that takes none.
 
 Checked at run time: any overflow or index that the compiler couldn't rule out. It would stop the run.
