@@ -104,3 +104,25 @@ test nearest_step {
   0.35    => 42
   86400.0 => 10_368_000
 }
+
+// The pixels within a quarter of the brush's width of the stone's center.
+fn middle_of(writing: Script) -> List<Int> {
+  List.filled_by(writing.width * writing.height, at => at).filter(at => {
+    across = F64(at % writing.width) + 0.5 - F64(writing.width) / 2.0
+    down = F64(at / writing.width) + 0.5 - F64(writing.height) / 2.0
+    (across * across + down * down).sqrt() <= F64(writing.brush_width) / 4.0
+  })
+}
+
+fn Scene.wet_percent(self, pixels: [Int]) -> Int {
+  100 * pixels.count(at => @stone.spots[at].is_visibly_wet()) / pixels.size
+}
+
+test "a dot from a wide brush is solid, and still there after ten seconds" {
+  writing = script.parse("size 300 300\nbrush 100\ndip 0\nstroke\n1.0 150 150 1\n1.1 150 150 1")
+  var scene = Scene.new(writing)
+  scene.advance_to(nearest_step(1.6))
+  expect scene.wet_percent(middle_of(writing)) >= 95
+  scene.advance_to(nearest_step(11.1))
+  expect scene.wet_percent(middle_of(writing)) >= 50
+}
