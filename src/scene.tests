@@ -126,3 +126,79 @@ test "a dot from a wide brush is solid, and still there after ten seconds" {
   scene.advance_to(nearest_step(11.1))
   expect scene.wet_percent(middle_of(writing)) >= 50
 }
+
+// A fresh brush, whose dot may slide a tenth of its width in any direction.
+data Dot {
+  width: Int where 10 <= it <= 500,
+  porosity: script.Porosity,
+  seed: Size,
+  slide_degrees: u16?,
+}
+
+// The lines that come before the points, for a stone of that size.
+fn Dot.settings(self, width: Int, height: Int) -> Text {
+  "size {width} {height}\nbrush {@width}\nporosity {@porosity}\nseed {@seed}\ndip 0\nstroke\n"
+}
+
+// Where it begins and ends, as X Y, if it's at the center of a stone of that size.
+fn Dot.ends(self, width: Int, height: Int) -> (Text, Text) {
+  reach = if @slide_degrees is none { 0.0 } else { F64(@width) / 20.0 }
+  angle = F64(@slide_degrees else 0).to_radians()
+  (x, y) = (F64(width) / 2.0, F64(height) / 2.0)
+  (across, down) = (reach * angle.cos(), reach * angle.sin())
+  ("{x - across} {y - down}", "{x + across} {y + down}")
+}
+
+type Press = plain | quick | long | eased | after_hovering | dipped_late
+
+// The lines that follow `stroke`. Each way lifts the brush at 0.5 s.
+fn Press.lines(self, from: Str, to: Str) -> Text {
+  match self {
+    :plain => "0.4 {from} 1\n0.5 {to} 1"
+    :quick => "0.499 {from} 1\n0.5 {to} 1"
+    :long => "0 {from} 1\n0.5 {to} 1"
+    :eased => "0.2 {from} 0\n0.3 {from} 1\n0.4 {to} 1\n0.5 {to} 0"
+    :after_hovering => "0 0 0 0\n0.399 {from} 0\n0.4 {from} 1\n0.5 {to} 1"
+    :dipped_late => "0.3 {from} 1\n0.4 {from} 1\n0.5 {to} 1"
+  }
+}
+
+test "every dot from a full brush is solid, however it's pressed" (dot: Dot, press: Press) {
+  set_time_limit(120s)
+
+  // The stone has room for the middle and no more, to keep this quick.
+  side = dot.width / 2 + 4
+  (from, to) = dot.ends(side, side)
+  var writing = script.parse(dot.settings(side, side) + press.lines(from, to))
+  if press == :dipped_late { writing.dips = [0.4] }
+  var scene = Scene.new(writing)
+  scene.advance_to(nearest_step(1.0))
+  expect scene.wet_percent(middle_of(writing)) >= 95
+}
+
+// For how many steps after the lift, at 0.5 s, half of the middle is visibly wet.
+fn lifetime(text: Str) -> Int {
+  writing = script.parse(text)
+  middle = middle_of(writing)
+  var scene = Scene.new(writing)
+  scene.advance_to(60)
+  while scene.wet_percent(middle) >= 50 { scene.advance_to(scene.step + 10) }
+  scene.step - 60
+}
+
+// Wider brushes take too long here, so test/dots.py has those.
+type SmallDot = Dot where it.width <= 24
+
+test "every dot fades along with a stroke in its place" (dot: SmallDot) {
+  set_time_limit(120s)
+
+  (width, height) = (3 * dot.width, 2 * dot.width)
+  (from, to) = dot.ends(width, height)
+  start = dot.settings(width, height)
+  of_dot = lifetime(start + Press.plain.lines(from, to))
+  of_stroke = lifetime(start + "0 0 {dot.width} 1\n0.5 {width} {dot.width} 1")
+  expect 3 * of_dot >= 2 * of_stroke
+
+  // Nor is it a blot that outstays the writing.
+  expect 2 * of_dot <= 3 * of_stroke
+}

@@ -1,0 +1,50 @@
+#!/usr/bin/env python3
+# Judges $PROGRAM's dots by its frames, for brushes that are too wide for src/scene.tests.
+import math
+import os
+import shutil
+import subprocess
+
+FPS = 2
+LIFT = 1  # the frame at which the brush is lifted
+
+
+# Draws a level line through the stone's center, and returns the share of the middle that's
+# visibly wet in each frame after the lift.
+def wet_shares(brush, porosity, length, seconds):
+    width, height = 3 * brush, 3 * brush // 5
+    x, y, lift = width / 2, height / 2, LIFT / FPS
+    with open("script.txt", "w") as script:
+        script.write(f"size {width} {height}\nbrush {brush}\nporosity {porosity}\ndip 0\nstroke\n")
+        script.write(f"{lift - seconds} {x - length / 2} {y} 1\n{lift} {x + length / 2} {y} 1\n")
+
+    command = [os.environ["PROGRAM"], "script.txt", "out", "--fps", str(FPS)]
+    subprocess.run(command, check=True, stdout=subprocess.DEVNULL)
+    middle = [
+        row * width + column
+        for row in range(height)
+        for column in range(width)
+        if math.hypot(column + 0.5 - x, row + 0.5 - y) <= brush / 4
+    ]
+
+    dry, *frames = [reds(name) for name in sorted(os.listdir("out")) if name.startswith("frame-")]
+    shutil.rmtree("out")
+    return [sum(frame[at] < dry[at] for at in middle) / len(middle) for frame in frames[LIFT:]]
+
+
+def reds(name):
+    with open(f"out/{name}", "rb") as frame:
+        return frame.read().split(b"\n", 3)[3][::3]
+
+
+def lifetime(shares):
+    return next(index for index, share in enumerate(shares) if share < 0.5)
+
+
+for brush, porosity in [(40, 50), (100, 0), (100, 100), (500, 0)]:
+    stroke = wet_shares(brush, porosity, 3 * brush, 0.5)
+    for slide in [0, brush / 10]:
+        dot = wet_shares(brush, porosity, slide, 0.1)
+        case = f"brush {brush}, porosity {porosity}, sliding {slide}"
+        assert dot[0] >= 0.95, f"{case}: only {dot[0]:.0%} of the middle is wet"
+        assert 3 * lifetime(dot) >= 2 * lifetime(stroke), f"{case}: the dot fades too soon"
