@@ -11,16 +11,14 @@
 - **Should a script that writes nothing be refused?** Here an empty one, one with no dip, or one
   whose lines end in a lone CR after a first comment gives blank frames and exits with 0. With
   `--replace`, those take the place of the earlier run.
-- **Should a wide brush make a solid dot?** Here a resting brush gives less to each pixel the wider
-  it is. A dot of 0.1 s is solid at `brush 40`, speckled at 100 to 200, and all but unseen at 500.
-  Resting bristles could give more, which would also use up a dip sooner.
 - **Should frames' names have more digits?** Here `frame-10000.ppm` follows `frame-9999.ppm`, after
   83 s at 120 a second. A tool that counts reads them rightly, but one that sorts names doesn't.
 
 ## Rules that must always hold
 1. No water goes missing, and none comes from nowhere. Every whole unit that I dipped is in the
    brush, on the stone or in the air.
-2. A dry bristle leaves no mark, and a bristle gives only the water that it carries itself.
+2. A dry bristle leaves no mark, and a bristle gives only the water that it carries itself. That
+   goes for a dot too.
 3. The chosen moment has the most visibly wet pixels. Of several that tie, it's the earliest.
 4. What's counted is what I see: a pixel is drawn darker than dry stone exactly when it counts as
    visibly wet.
@@ -28,6 +26,9 @@
 6. The same script always gives the same pictures.
 7. A run never removes my script, or a file whose name no run could have saved.
 8. Two runs never save in one folder at once, if its disk has locks.
+9. A dot from a full brush, 10 to 500 wide, is solid and fades along with my strokes, on any
+   porosity. Half a second after the lift, 95% of the pixels within a quarter of a width of its
+   center are visibly wet, and half of them stay so two thirds as long as under a stroke, or longer.
 
 ## Other rules
 - A pixel is visibly wet from 6,000 units. A full brush leaves about 130,000 on each pixel.
@@ -36,6 +37,13 @@
 - A frame shows the latest 120th of a second that isn't after its time, so frame 0 is dry stone.
 - With `--until`, which is rounded to a 120th of a second, the choice is among the moments until then.
 - If no writing ever shows, the chosen moment is 0.
+- A mark lasts from when the brush comes down until its stroke ends or reaches a point with no
+  pressure. One that travels too little to wet the stone under the brush gets the rest of a dot's
+  water as the brush presses down, however briefly. At full pressure that's a mark shorter than 0.85
+  widths and 12 pixels, or about two widths for a brush under 10. Longer marks, their corners
+  included, get nothing extra.
+- A dot takes as much from the brush as a stroke of that length, and again if the brush is dipped
+  during it. Less pressure makes a smaller dot, and a tired brush a broken one.
 - A dip fills every bristle at once, even in the middle of a stroke. Dips may be listed in any order.
 - Water doesn't evaporate from the brush, and the brush never soaks it back up.
 - Points must be on the stone. A bristle that hangs over the edge keeps its water, and no water runs

@@ -32,8 +32,10 @@ or a folder that's refused, and with 3 if it can't save.
       0.9 360 110 0.1
 
 X and Y are pixels from the top left, and pressure is from 0 to 1. The brush follows a smooth curve
-through the points. Give a place twice to rest there, which makes a corner or a blot. The brush
-starts dry, so dip it first. These settings come before the strokes, and each may be left out:
+through the points. Give a place twice to rest there, which makes a corner or a blot. A stroke
+that stays in one place, or nearly, is a dot, which is as dark as the strokes and fades with them.
+The brush starts dry, so dip it first. These settings come before the strokes, and each may be left
+out:
 
 | Setting | Range | Usually | |
 |-|-|-|-|
@@ -76,7 +78,8 @@ These are proved for every script. They say nothing of a run that has stopped wi
   tested.
 
 Also only tested: passing on the paths, `--fps` and `--until`, keeping two runs apart, where and
-when the brush moves and dips, the look of the paving, and how streaks, stains and pools take shape.
-The stone's short cuts are tested against a version that takes none.
+when the brush moves and dips, the look of the paving, how streaks, stains and pools take shape, and
+that a dot is solid and fades with the strokes. The widest dots' fading takes minutes to test, so
+it's in `slow/widest-dots.sh`. The stone's short cuts are tested against a version that takes none.
 
 Checked at run time: any overflow or index that the compiler couldn't rule out. It would stop the run.

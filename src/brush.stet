@@ -21,6 +21,8 @@ pub type Brush {
   flow: F64,  // the units that a full bristle gives for each pixel that it travels
   bristles: List<Bristle>,
   pub readonly loads: List<Size>,  // the water in each bristle
+  swath: F64 = F64.infinity(),     // of the mark that it's making
+  squeezed: F64 = 0.0,             // how much swath that mark has been given by squeezing
 }
   claim @loads.size == @bristles.size
   claim every index, load in @loads { load <= @bristles[index].capacity }
@@ -109,8 +111,31 @@ pub fn Brush.dip(edit self) -> Int {
 
   before = @water()
   @loads = @bristles.map(bristle => bristle.capacity)
+  @squeezed = 0.0
   @water() - before
 }
+
+// Begins a mark, which lasts until the brush is lifted. Its swath is how far it will travel, with
+// each pixel weighted by the pressure, so it says how much stone the travel will wet.
+pub fn Brush.land(edit self, swath: F64) {
+  claim @loads == old @loads
+
+  @swath = swath
+  @squeezed = 0.0
+}
+
+// A dot travels too little to wet the stone under the brush, so pressing down squeezes out the
+// rest. Returns the pixels of travel that would give as much, which for a longer mark is 0.
+fn Brush.squeeze(edit self, pressure: F64) -> F64 {
+  shortfall = dot_swath(2.0 * @radius) * pressure * pressure - @swath - @squeezed
+  if shortfall <= 0.0 { return 0.0 }
+  @squeezed += shortfall
+  shortfall / pressure
+}
+
+// The pixels of travel that give enough water for a fully pressed dot. The brush covers 0.85 of its
+// width squared. The rest is for what runs off on every side, which matters most to a small dot.
+fn dot_swath(width: F64) -> F64 { 0.85 * width + 1.2 * min(width, 10.0) }
 
 pub fn Brush.drag(edit self, edit stone: Stone, dab: Dab) {
   claim @water() + stone.water == old @water() + old stone.water
@@ -128,6 +153,7 @@ pub fn Brush.drag(edit self, edit stone: Stone, dab: Dab) {
     spot == (old stone.spots)[at] or (old self).has_wet_bristle_on(at, old stone, dab)
   }
 
+  travel = dab.travel + ooze * dab.seconds + @squeeze(dab.pressure)
   for index, bristle in @bristles {
     invariant @loads.sum() + stone.water == (old @loads).sum() + old stone.water
     invariant every later in index..@loads.size { @loads[later] == (old @loads)[later] }
@@ -140,7 +166,7 @@ pub fn Brush.drag(edit self, edit stone: Stone, dab: Dab) {
     if bristle.touches_from >= dab.pressure { break }
     at = bristle.landing(@loads[index], @radius, dab, stone.width, stone.height) else continue
     fullness = bristle.fullness(@loads[index])
-    wanted = @flow * (dab.travel + ooze * dab.seconds) * (0.4 + 0.6 * fullness)
+    wanted = @flow * travel * (0.4 + 0.6 * fullness)
     touch(edit @loads[index], edit stone, at, whole_units(wanted))
   }
 }

@@ -3,7 +3,7 @@ import vectors { Vec2, vec2 }
 import ./brush { Dab }
 import ./script { Point, Script, Time }
 
-pub type Action = dip | drag(Dab)
+pub type Action = dip | land(swath: F64) | drag(Dab)
 
 // Both lists are in order of time.
 pub type Hand {
@@ -15,7 +15,13 @@ pub type Hand {
   claim every dip in @dips { dip <= @finish_time }
 
 // The way from one point of a stroke to the next, as a cubic with these tangents.
-data Curve { from: Point, to: Point, leaving: Vec2<F64>, arriving: Vec2<F64> }
+data Curve {
+  from: Point,
+  to: Point,
+  leaving: Vec2<F64>,
+  arriving: Vec2<F64>,
+  swath: F64?,  // of the mark that begins here, if one does
+}
 
 pub fn Hand.new(script: Script) -> Hand {
   claim result.finish_time == last_time(script)
@@ -76,6 +82,7 @@ const longest_dab = 0.7
 fn Hand.add_drags(self, edit actions: List<Action>, start: F64, end: F64) {
   for curve in @curves[@curves.partition_point(each => each.to.time <= start)..] {
     if curve.from.time >= end { break }
+    if curve.from.time >= start and curve.swath is some(swath) { actions.push(:land(swath)) }
     if start < end {
       curve.add_drags(edit actions, curve.progress(start), curve.progress(end))
     }
@@ -128,8 +135,26 @@ fn curves_through(points: [Point]) -> List<Curve> {
       to: points[index + 1],
       leaving: heading(points, index).scale(length),
       arriving: heading(points, index + 1).scale(length),
+      swath: if index == 0 or points[index].pressure == 0.0 {
+        swath_from(points[index..])
+      } else {
+        none
+      },
     }
   })
+}
+
+// The travel, weighted by pressure, until the stroke ends or a point with no pressure lifts the
+// brush.
+fn swath_from(points: [Point]) -> F64 {
+  var swath = 0.0
+  for index in 1..points.size {
+    (from, to) = (points[index - 1], points[index])
+    swath += (place_of(to) - place_of(from)).length() * (from.pressure + to.pressure) / 2.0
+    if to.pressure == 0.0 { break }
+  }
+
+  swath
 }
 
 // The average of the directions into a point and out of it.

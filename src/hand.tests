@@ -95,3 +95,15 @@ test "a dip in the middle of a step neither repeats nor skips any of the stroke"
   dabs = dabs_in(hand_of("dip 1.504\n{line}").actions(1.5, 1.51))
   expect dabs.sum(dab => dab.seconds).is_near(0.01, 1e-9)
 }
+
+test "the brush lands once for each mark, and is told that mark's swath" {
+  hand = hand_of("dip 1\n{line}3 200 80 0\n4 0 0 0\n5 0 0 0.5\nstroke\n5 9 9 0.5\n6 9 19 0.5")
+  var swaths = List<F64>()
+  for step in 0..30 {
+    for action in hand.actions(F64(step) / 4.0, F64(step + 1) / 4.0) {
+      if action is :land(swath) { swaths.push(swath) }
+    }
+  }
+
+  expect swaths == [65.0, 0.0, 0.0, 5.0]
+}

@@ -218,7 +218,7 @@ test "a script that's wrong or missing is reported" with scenarios {
 test "of moments that tie, the first is pictured, even between frames" with scenarios {
   with_tool(() => {
     // The whole stone is soon wet, and then it only gets darker.
-    write_file("blot", "size 2 2\nbrush 2\nwarmth 70\ndip 0\nstroke\n0.1 1 1 1\n0.3 1 1 1")
+    write_file("blot", "size 2 2\nbrush 2\nwarmth 70\ndip 0\nstroke\n0.1 1 1 0\n0.3 1 1 1")
     _ = run_command("blot all --fps 120 --until 0.5")
     frames = frames_in("all")
     ties = frames.filter(frame => {

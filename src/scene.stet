@@ -69,6 +69,7 @@ pub fn Scene.advance(edit self) {
 fn Scene.perform(edit self, action: Action) {
   match action {
     :dip => @dipped += @brush.dip()
+    :land(swath) => @brush.land(swath)
     :drag(dab) => @brush.drag(edit @stone, dab)
   }
 }

@@ -79,6 +79,7 @@ test "each step plays its own 120th of a second, and then spreads and dries" {
     for action in hand.actions(F64(step) / 120.0, F64(step + 1) / 120.0) {
       match action {
         :dip => _ = brush.dip()
+        :land(swath) => brush.land(swath)
         :drag(dab) => brush.drag(edit stone, dab)
       }
     }
@@ -201,4 +202,81 @@ test "every dot fades along with a stroke in its place" (dot: SmallDot) {
 
   // Nor is it a blot that outstays the writing.
   expect 2 * of_dot <= 3 * of_stroke
+}
+
+test "a narrow brush's dot lasts on glazed stone, where a stroke's water pools" {
+  start = "size 30 20\nbrush 10\nporosity 0\nseed 6\ndip 0\nstroke\n"
+  expect 3 * lifetime("{start}0.4 15 10 1\n0.5 15 10 1")
+    >= 2 * lifetime("{start}0 0 10 1\n0.5 30 10 1")
+}
+
+// Half a second after a dot at brush 40, and any lines that come before it.
+fn after_dot(pressure: F64, before: Str = "dip 0") -> Scene {
+  scene_at("size 80 80\n{before}\nstroke\n1 40 40 {pressure}\n1.1 40 40 {pressure}", 192)
+}
+
+test "less pressure makes a smaller dot, and none makes none" {
+  sizes = [0.0, 0.25, 0.5, 0.75, 1.0].map(pressure => after_dot(pressure).stone.wet_pixels)
+  expect sizes[0] < sizes[1] < sizes[2] < sizes[3] < sizes[4] < 2 * 40 * 40
+  expect 3 * sizes[2] < sizes[4] < 5 * sizes[2]
+  expect after_dot(0.0).stone.water == 0
+}
+
+test "a dry brush makes no dot" { expect after_dot(1.0, before: "dip 1.2").stone.water == 0 }
+
+test "a tired brush makes a broken dot" {
+  // It first travels 20 widths, well above the dot.
+  var text = "size 220 220\ndip 0\nstroke"
+  for turn in 0..=4 { text.add("\n{F64(turn) / 5.0} {10 + turn % 2 * 200} 25 1") }
+  writing = script.parse("{text}\nstroke\n1 110 110 1\n1.1 110 110 1")
+  var scene = Scene.new(writing)
+  scene.advance_to(192)
+  expect 10 <= scene.wet_percent(middle_of(writing)) <= 70
+}
+
+test "each dot gets its own water, even within one stroke" {
+  between = each("stroke", "0.21 20 20 0\n0.29 100 20 0")
+  scene = scene_at(
+    "size 120 40\nbrush 30\ndip 0\nstroke\n0.1 20 20 1\n0.2 20 20 1\n{between}\n"
+      + "0.3 100 20 1\n0.4 100 20 1",
+    48,
+  )
+
+  on_left = scene.stone.spots.chunks(120).map(row => row[..60].sum(spot => spot.water())).sum()
+  expect 45 <= 100 * on_left / scene.stone.water <= 55
+}
+
+test "a trembling or a long press adds only what oozes" {
+  start = "size 100 100\nbrush 60\ndip 0\nstroke\n0 50 50 1"
+  var trembling = copy start
+  for tick in 1..=50 {
+    trembling.add("\n{F64(tick) / 100.0} 50 50 {1.0 - F64(tick % 2) / 10.0}")
+  }
+
+  [brief, long, shaky] = ["{start}\n0.01 50 50 1", "{start}\n0.5 50 50 1", trembling]
+      .map(text => scene_at(text, 61))
+      .map(scene => scene.dipped - scene.brush.water())
+    else panic("three scripts")
+
+  // Half a second of oozing adds less than half.
+  expect brief < shaky <= long and 2 * long < 3 * brief
+}
+
+test "a stroke that's longer than a dot takes only what it travels and oozes, even at a corner" {
+  rest = each("0.1 75 30 1", "2 75 30 1", "0.2 55 30 0.5\n0.4 55 30 1\n0.6 55 55 1")
+  writing = script.parse("size 100 60\ndip 0\nstroke\n0 25 30 1\n{rest}")
+
+  // The second brush is never told that it has landed, so nothing is squeezed from it.
+  var scene = Scene.new(writing), brush = Brush.new(writing)
+  var stone = Stone.new(100, 60, paving.lay(writing))
+  _ = brush.dip()
+  for step in 0..241 {
+    for action in scene.hand.actions(seconds_at(step), seconds_at(step + 1)) {
+      if action is :drag(dab) { brush.drag(edit stone, dab) }
+    }
+
+    scene.advance()
+  }
+
+  expect scene.brush.loads == brush.loads
 }

@@ -1,9 +1,12 @@
 #!/usr/bin/env python3
-# Judges $PROGRAM's dots by its frames, for brushes that are too wide for src/scene.tests.
+# Judges $PROGRAM's dots by its frames, for brushes that are too wide for src/scene.tests. An
+# argument gives another brush's width.
+import itertools
 import math
 import os
 import shutil
 import subprocess
+import sys
 
 FPS = 2
 LIFT = 1  # the frame at which the brush is lifted
@@ -12,7 +15,7 @@ LIFT = 1  # the frame at which the brush is lifted
 # Draws a level line through the stone's center, and returns the share of the middle that's
 # visibly wet in each frame after the lift.
 def wet_shares(brush, porosity, length, seconds):
-    width, height = 3 * brush, 3 * brush // 5
+    width, height = 3 * brush, brush // 2 + 4
     x, y, lift = width / 2, height / 2, LIFT / FPS
     with open("script.txt", "w") as script:
         script.write(f"size {width} {height}\nbrush {brush}\nporosity {porosity}\ndip 0\nstroke\n")
@@ -41,7 +44,8 @@ def lifetime(shares):
     return next(index for index, share in enumerate(shares) if share < 0.5)
 
 
-for brush, porosity in [(40, 50), (100, 0), (100, 100), (500, 0)]:
+widths = [int(argument) for argument in sys.argv[1:]] or [40, 100]
+for brush, porosity in itertools.product(widths, [0, 50, 100]):
     stroke = wet_shares(brush, porosity, 3 * brush, 0.5)
     for slide in [0, brush / 10]:
         dot = wet_shares(brush, porosity, slide, 0.1)

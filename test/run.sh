@@ -2,11 +2,19 @@
 # Runs the example through the built program, $PROGRAM, in an empty folder.
 set -eu
 
+most_in() { sed -n 's/^most visible: .* with \(.*\) wet pixels$/\1/p' "$1" | tr -d ,; }
+
+# The example's best moment, which comes before 12 s, has within 10% of 107,129 wet pixels.
+"$PROGRAM" "$(dirname "$0")/../examples/water-stone.txt" usual --fps 1 --until 12 > summary
+most=$(most_in summary)
+test "$most" -ge 96417
+test "$most" -le 117841
+
 # The stone is made hotter, so that the run is shorter.
 sed 's/^warmth .*/warmth 55/' "$(dirname "$0")/../examples/water-stone.txt" > example.txt
 
 "$PROGRAM" example.txt whole --fps 1 > summary
-most=$(sed -n 's/^most visible: .* with \(.*\) wet pixels$/\1/p' summary | tr -d ,)
+most=$(most_in summary)
 test "$most" -gt 30000
 
 # The water adds up in every frame, and no frame shows more than the chosen moment.
