@@ -250,3 +250,14 @@ test is_output_name {
   "best.ppm.bak"       => false
   "my-water.csv"       => false
 }
+
+test "a script with no dip is refused, and the earlier run is kept" with scenarios {
+  with_tool(() => {
+    _ = run_command("dash out --fps 4 --until 0.5")
+    earlier = frames_in("out")
+    write_file("dry", "size 60 40\nbrush 10\nstroke\n0.1 10 20 1\n0.4 50 20 1\n")
+    result = run_command("dry out --replace")
+    expect frames_in("out") == earlier
+    expect result.exit_code == 1 and result.stdout == "" and result.stderr.contains("no dip")
+  })
+}
