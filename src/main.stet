@@ -16,6 +16,17 @@ claim never uses Stone.pour except [brush.touch]
 // Files are removed and saved only under these functions' claims.
 claim never uses files except [files.read, lock_folder, clear_folder, save_pictures]
 
+// The folder isn't made or touched until a script that can write has been accepted.
+claim before lock_folder(_) {
+  any read_script(_) returned writing { writing.can_write() }
+}
+
+claim before clear_folder(_, _, _) {
+  any read_script(_) returned writing { writing.can_write() }
+}
+
+claim before save_pictures(writing, _, _, _) { read_script returned _ and writing.can_write() }
+
 // Pictures water writing on stone as it spreads, pools and dries away.
 data Options {
   script: cli.File,     // the stone, the brush, the dips and the strokes
@@ -36,6 +47,9 @@ type Seconds = F64 where 0.0 <= it <= F64(script.max_seconds), "must be from 0 t
 type Failure = bad_script(Text) | read_failed(Text) | write_failed(Text) | folder_refused(Text)
 
 fn read_script(path: Path) -> Script {
+  // A script whose lines are right is refused just when it can't write.
+  claim every script.parse(_) returned writing { succeeds == writing.can_write() }
+
   text = io.read_text(path) catch e { fail Failure.read_failed("{e}") }
   script.parse(text) catch e { fail Failure.bad_script("line {e.line}: {e.message}") }
 }

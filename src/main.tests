@@ -261,3 +261,45 @@ test "a script with no dip is refused, and the earlier run is kept" with scenari
     expect result.exit_code == 1 and result.stdout == "" and result.stderr.contains("no dip")
   })
 }
+
+type Tick = Int where 0 <= it <= 6  // in tenths of a second, and few so that they often tie
+
+test "a script is refused, with nothing changed, just when no dip comes before its end" (
+  starts: List<Tick>,
+  dips: List<Tick>,
+  is_pressed: Bool,
+  has_earlier_run: Bool,
+) with scenarios {
+  var text = "size 4 4\nbrush 2\n", ticks = starts.sorted()
+  ticks.dedup()
+  pressure = if is_pressed { 1 } else { 0 }
+  for tick in ticks {
+    text.add("stroke\n0.{tick} 1 1 {pressure}\n0.{tick + 1} 3 3 {pressure}\n")
+  }
+
+  for tick in dips { text.add("dip 0.{tick}\n") }
+  refusal = match ticks.last() {
+    none => "no stroke"
+    some(last) => if dips.all(dip => dip > last) { "no dip" } else { "" }
+  }
+
+  with_tool(() => {
+    write_file("new", text)
+    if has_earlier_run { _ = run_command("dash out --until 0") }
+    changes = changes_to_disk()
+    result = run_command("new out --until 0 --replace")
+    if refusal == "" {
+      expect result.exit_code == 0 and frames_in("out")[0].starts_with("P6\n4 4\n")
+      expect changes_to_disk() > changes
+    } else {
+      expect result.exit_code == 1 and result.stdout == "" and result.stderr.contains(refusal)
+      expect changes_to_disk() == changes and io.exists("out") == has_earlier_run
+    }
+  })
+}
+
+fn changes_to_disk() -> Int {
+  var count = 0
+  scenarios.main_host().edit_disk(disk => { count = disk.changes_tried })
+  count
+}

@@ -50,6 +50,15 @@ spec fn Script.is_in_order(self) -> Bool {
     }
 }
 
+// The brush is wet for some part of some stroke.
+pub spec fn Script.can_write(self) -> Bool {
+  any stroke in @strokes {
+    any point in stroke {
+      any dip in @dips { dip < point.time }
+    }
+  }
+}
+
 pub fn parse(text: Str) -> Script {
   // The hand relies on these to find the curve that it's on.
   claim if succeeds {
