@@ -8,9 +8,6 @@
 - **Should `--replace` spare a file of yours that has exactly a run's name?** It goes by the name,
   so it removes your own `best.ppm` or `frame-2027.ppm` too. Sparing those would take a list, kept in
   the folder, of what each run saved.
-- **Should a script that writes nothing be refused?** Here an empty one, one with no dip, or one
-  whose lines end in a lone CR after a first comment gives blank frames and exits with 0. With
-  `--replace`, those take the place of the earlier run.
 - **Should frames' names have more digits?** Here `frame-10000.ppm` follows `frame-9999.ppm`, after
   83 s at 120 a second. A tool that counts reads them rightly, but one that sorts names doesn't.
 
@@ -29,8 +26,12 @@
 9. A dot from a full brush, 10 to 500 wide, is solid and fades along with my strokes, on any
    porosity. Half a second after the lift, 95% of the pixels within a quarter of a width of its
    center are visibly wet, and half of them stay so two thirds as long as under a stroke, or longer.
+10. A script that's refused leaves the folder exactly as it was, and doesn't make it.
 
 ## Other rules
+- A mistake in a line is reported before `no stroke` or `no dip`. Any other script runs, even if
+  nothing shows, and may have dry strokes before its first dip.
+- A line ends with LF or CR LF. A lone CR doesn't end a line or a comment.
 - A pixel is visibly wet from 6,000 units. A full brush leaves about 130,000 on each pixel.
 - The frames end once the last stroke and dip are past and no pixel is visibly wet. The last row of
   water.csv may still show a little unseen damp on the stone.

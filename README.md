@@ -19,7 +19,8 @@ Even with `--replace`, a folder is refused while another run is saving in it, or
 it under the name of a file that a run saves.
 
 It exits with 1 for a mistake in the script, with 2 for a wrong option, a script that can't be read
-or a folder that's refused, and with 3 if it can't save.
+or a folder that's refused, and with 3 if it can't save. A script with no stroke, or with no dip
+earlier than its last point, counts as a mistake. A script that's refused leaves the folder as it was.
 
 ## Writing a script
 
@@ -72,7 +73,10 @@ These are proved for every script. They say nothing of a run that has stopped wi
   name, and the water in each depends on nothing but the script and that time. That a second run
   saves the same bytes is only tested.
 - **A script that's accepted** has strokes of two points or more, on the stone and in order of time.
-  That its numbers are read rightly, and that a good script is accepted, are only tested.
+  That its numbers are read rightly, and that good lines are accepted, are only tested.
+- **A script that's refused leaves the folder alone.** The folder isn't made, locked, cleared or
+  saved in until the script has been accepted. One whose lines are right is accepted just when it
+  has a stroke, and a dip earlier than its last point. The messages and exit codes are only tested.
 - **Nothing is removed without `--replace`,** and then only what's in the folder under a name that
   a run could save: a frame's, `best.ppm` or `water.csv`. That the script is spared is only
   tested.

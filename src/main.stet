@@ -51,7 +51,15 @@ fn read_script(path: Path) -> Script {
   claim every script.parse(_) returned writing { succeeds == writing.can_write() }
 
   text = io.read_text(path) catch e { fail Failure.read_failed("{e}") }
-  script.parse(text) catch e { fail Failure.bad_script("line {e.line}: {e.message}") }
+  writing = script.parse(text) catch e { fail Failure.bad_script("line {e.line}: {e.message}") }
+  proof script.last_point_is_latest(writing)
+  last_point =
+    writing.strokes.last()?.last() else fail Failure.bad_script("the script has no stroke")
+  if not writing.dips.any(dip => dip < last_point.time) {
+    fail Failure.bad_script("the script has no dip before its last point, so the brush stays dry")
+  }
+
+  writing
 }
 
 // Makes the folder, and keeps other runs out of it until the lock is dropped. On a disk that has no

@@ -181,7 +181,7 @@ test "two runs at once leave what they would one after the other" with scenarios
   second = each("", "--replace")
   has_earlier_run = each(false, true)
   with_tool(() => {
-    write_file("blank", "size 2 2")
+    write_file("blank", "size 2 2\ndip 0\nstroke\n0 1 1 0\n0.001 1 1 0")
     if has_earlier_run { _ = run_command("dash out --fps 4 --until 0.5") }
     scenarios.check_concurrent("dash out --fps 2 --until 0.5 {first}", "blank out {second}", busy: [
       "another run",
@@ -302,4 +302,40 @@ fn changes_to_disk() -> Int {
   var count = 0
   scenarios.main_host().edit_disk(disk => { count = disk.changes_tried })
   count
+}
+
+test "a script that can't write says why, unless a line is wrong" with scenarios {
+  no_stroke = "the script has no stroke"
+  no_dip = "the script has no dip before its last point, so the brush stays dry"
+  (text, message) = each(
+    ("", no_stroke),
+    ("# title\rsize 60 40\rbrush 10\rdip 0\rstroke\r0.1 10 20 1\r0.4 50 20 1\r", no_stroke),
+    ("size 60 40\nbrush 10\nstroke\n0.1 10 20 1\n0.4 50 20 1\ndip 0.4\n", no_dip),
+    ("size 60 40\nbrush 0\n", "line 2: the brush's width must be a whole number from 1 to 500"),
+    ("stroke\n0 1 1 1", "line 1: a stroke needs two points; for a dot, give one place twice"),
+  )
+
+  with_tool(() => {
+    write_file("new", text)
+    expect run_command("new out")
+      == CommandResult { exit_code: 1, stderr: "water-writing: {message}\n" }
+    expect not io.exists("out")
+  })
+}
+
+test "a script that could write is run, even if nothing shows" with scenarios {
+  nothing = "most visible: 0.000 s, with 0 wet pixels\n"
+  with_tool(() => {
+    write_file(
+      "late",
+      "size 60 40\nbrush 10\nstroke\n0.1 30 20 1\n0.2 30 20 1\n"
+        + "stroke\n0.3 10 20 1\n0.6 50 20 1\ndip 0.599\n",
+    )
+    expect run_command("late early --fps 10 --until 0.5")
+      == CommandResult { stdout: "frames: 6, at 10 a second\n{nothing}" }
+
+    write_file("light", "size 300 300\nbrush 100\ndip 0\nstroke\n1.0 150 150 0\n1.1 150 150 0\n")
+    expect run_command("light out --fps 2")
+      == CommandResult { stdout: "frames: 4, at 2 a second\n{nothing}" }
+  })
 }

@@ -59,6 +59,39 @@ pub spec fn Script.can_write(self) -> Bool {
   }
 }
 
+// No point is later than the last one that's written.
+pub proof fn last_point_is_latest(script: Script) {
+  require script.is_in_order() and every stroke in script.strokes { stroke.size >= 2 }
+  claim if script.strokes.last()?.last() is some(end) {
+    every stroke in script.strokes {
+      every point in stroke { point.time <= end.time }
+    }
+  }
+
+  prove every index, stroke in script.strokes {
+    every at in 0..stroke.size { script.is_by_the_end(index, at) }
+  } by {
+    comes_by_the_end(script, index, at)
+  }
+}
+
+spec fn Script.is_by_the_end(self, index: Int, at: Int) -> Bool {
+  @strokes.last()?.last() is some(end) and @strokes[index][at].time <= end.time
+}
+
+proof fn comes_by_the_end(script: Script, index: Int, at: Int) {
+  require script.is_in_order() and every stroke in script.strokes { stroke.size >= 2 }
+  require 0 <= index < script.strokes.size and 0 <= at < script.strokes[index].size
+  claim script.is_by_the_end(index, at)
+  decreases (script.strokes.size - index, script.strokes[index].size - at)
+
+  if at + 1 < script.strokes[index].size {
+    comes_by_the_end(script, index, at + 1)
+  } else if index + 1 < script.strokes.size {
+    comes_by_the_end(script, index + 1, 0)
+  }
+}
+
 pub fn parse(text: Str) -> Script {
   // The hand relies on these to find the curve that it's on.
   claim if succeeds {

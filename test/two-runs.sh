@@ -2,8 +2,8 @@
 # Starts $PROGRAM again on a folder that it's still saving in.
 set -eu
 
-printf 'size 1 1\ndip 86400\n' > first.txt
-printf 'size 2 2\n' > second.txt
+printf 'size 1 1\ndip 0\nstroke\n0 0 0 0\n86400 0 0 0\n' > first.txt
+printf 'size 2 2\ndip 0\nstroke\n0 0 0 0\n0.1 0 0 0\n' > second.txt
 
 # The first run is far too long to finish, and is paused once it has begun to save.
 "$PROGRAM" first.txt out &
