@@ -1,15 +1,7 @@
 # Notes
 
 ## Open questions
-- **What is a moment?** The spec doesn't say whether only frames count. Here every 120th of a second
-  does, so the frame rate can't change the choice, and the chosen moment may fall between frames.
-- **What is visibly wet?** Here it's a pixel that holds at least a fixed amount of water, on the
-  surface and in the pores together.
-- **Should `--replace` spare a file of yours that has exactly a run's name?** It goes by the name,
-  so it removes your own `best.ppm` or `frame-2027.ppm` too. Sparing those would take a list, kept in
-  the folder, of what each run saved.
-- **Should frames' names have more digits?** Here `frame-10000.ppm` follows `frame-9999.ppm`, after
-  83 s at 120 a second. A tool that counts reads them rightly, but one that sorts names doesn't.
+None.
 
 ## Rules that must always hold
 1. No water goes missing, and none comes from nowhere. Every whole unit that I dipped is in the
@@ -32,7 +24,10 @@
 - A mistake in a line is reported before `no stroke` or `no dip`. Any other script runs, even if
   nothing shows, and may have dry strokes before its first dip.
 - A line ends with LF or CR LF. A lone CR doesn't end a line or a comment.
-- A pixel is visibly wet from 6,000 units. A full brush leaves about 130,000 on each pixel.
+- A moment is any 120th of a second, so the frame rate can't change the choice, and the chosen
+  moment may fall between frames.
+- A pixel is visibly wet from 6,000 units, on the surface and in the pores together. A full brush
+  leaves about 130,000 on each pixel.
 - The frames end once the last stroke and dip are past and no pixel is visibly wet. The last row of
   water.csv may still show a little unseen damp on the stone.
 - A frame shows the latest 120th of a second that isn't after its time, so frame 0 is dry stone.

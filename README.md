@@ -7,7 +7,8 @@ pool and dry away. It also picks the moment when the most writing is visible.
     tmp/main examples/water-stone.txt tmp/frames --fps 4
 
 The folder gets `frame-0000.ppm` and the frames after it, until no writing shows. `best.ppm` is the
-chosen moment, whose time is printed, and `water.csv` says where the water is in each frame.
+chosen moment, whose time is printed, and `water.csv` says where the water is in each frame. Frames'
+names have four digits or more, so from frame 10,000 on they no longer sort by name.
 
 | Option | |
 |-|-|
@@ -15,12 +16,16 @@ chosen moment, whose time is printed, and `water.csv` says where the water is in
 | `--until SECONDS` | Stop then, even if writing still shows |
 | `--replace` | First remove an earlier run's files from the folder. Without it, such a folder is refused |
 
+`--replace` goes by a file's name alone, so it also removes a file of your own that's called
+`best.ppm`, `water.csv` or, like a frame, `frame-2027.ppm`.
+
 Even with `--replace`, a folder is refused while another run is saving in it, or if the script is in
 it under the name of a file that a run saves.
 
 It exits with 1 for a mistake in the script, with 2 for a wrong option, a script that can't be read
 or a folder that's refused, and with 3 if it can't save. A script with no stroke, or with no dip
-earlier than its last point, counts as a mistake. A script that's refused leaves the folder as it was.
+earlier than its last point, counts as a mistake. A script that's refused leaves the folder as it
+was.
 
 ## Writing a script
 
