@@ -36,7 +36,7 @@ None.
 - A mark lasts from when the brush comes down until its stroke ends or reaches a point with no
   pressure. One that travels too little to wet the stone under the brush gets the rest of a dot's
   water as the brush presses down, however briefly. At full pressure that's a mark shorter than 0.85
-  widths and 12 pixels, or about two widths for a brush under 10. Longer marks, their corners
+  widths plus 12 pixels, or about two widths for a brush under 10. Longer marks, their corners
   included, get nothing extra.
 - A dot takes as much from the brush as a stroke of that length, and again if the brush is dipped
   during it. Less pressure makes a smaller dot, and a tired brush a broken one.
