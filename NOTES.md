@@ -36,8 +36,8 @@ None.
 - A mark lasts from when the brush comes down until its stroke ends or reaches a point with no
   pressure. One that travels too little to wet the stone under the brush gets the rest of a dot's
   water as the brush presses down, however briefly. At full pressure that's a mark shorter than 0.85
-  widths plus 12 pixels, or about two widths for a brush under 10. Longer marks, their corners
-  included, get nothing extra.
+  widths plus 12 pixels, or up to 29 pixels for a brush under 20 on glazed stone. For a brush under
+  10 it's two to three widths. Longer marks, their corners included, get nothing extra.
 - A dot takes as much from the brush as a stroke of that length, and again if the brush is dipped
   during it. Less pressure makes a smaller dot, and a tired brush a broken one.
 - A dip fills every bristle at once, even in the middle of a stroke. Dips may be listed in any order.

@@ -19,6 +19,7 @@ data Bristle {
 pub type Brush {
   radius: F64,
   flow: F64,  // the units that a full bristle gives for each pixel that it travels
+  dot_swath: F64,
   bristles: List<Bristle>,
   pub readonly loads: List<Size>,  // the water in each bristle
   swath: F64 = F64.infinity(),     // of the mark that it's making
@@ -48,6 +49,7 @@ pub fn Brush.new(script: Script) -> Brush {
   Brush {
     radius: F64(width) / 2.0,
     flow,
+    dot_swath: dot_swath(script),
     bristles: bind_bristles(count, capacity, script.seed),
     loads: List.filled(count, 0),
   }
@@ -127,15 +129,20 @@ pub fn Brush.land(edit self, swath: F64) {
 // A dot travels too little to wet the stone under the brush, so pressing down squeezes out the
 // rest. Returns the pixels of travel that would give as much, which for a longer mark is 0.
 fn Brush.squeeze(edit self, pressure: F64) -> F64 {
-  shortfall = dot_swath(2.0 * @radius) * pressure * pressure - @swath - @squeezed
+  shortfall = @dot_swath * pressure * pressure - @swath - @squeezed
   if shortfall <= 0.0 { return 0.0 }
   @squeezed += shortfall
   shortfall / pressure
 }
 
 // The pixels of travel that give enough water for a fully pressed dot. The brush covers 0.85 of its
-// width squared. The rest is for what runs off on every side, which matters most to a small dot.
-fn dot_swath(width: F64) -> F64 { 0.85 * width + 1.2 * min(width, 10.0) }
+// width squared, and the rest is for what runs off on every side. On glazed stone a stroke's water
+// gathers in pools, and a small dot needs still more to last as long as they do.
+fn dot_swath(script: Script) -> F64 {
+  width = F64(script.brush_width)
+  rim = min(width, 10.0)
+  max(0.85 * width + 1.2 * rim, (2.9 - F64(script.porosity) / 50.0) * rim)
+}
 
 pub fn Brush.drag(edit self, edit stone: Stone, dab: Dab) {
   claim @water() + stone.water == old @water() + old stone.water

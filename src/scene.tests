@@ -205,7 +205,8 @@ test "every dot fades along with a stroke in its place" (dot: SmallDot) {
 }
 
 test "a narrow brush's dot lasts on glazed stone, where a stroke's water pools" {
-  start = "size 30 20\nbrush 10\nporosity 0\nseed 6\ndip 0\nstroke\n"
+  seed = each(6, 18_062_223_268_472_449)
+  start = "size 30 20\nbrush 10\nporosity 0\nseed {seed}\ndip 0\nstroke\n"
   expect 3 * lifetime("{start}0.4 15 10 1\n0.5 15 10 1")
     >= 2 * lifetime("{start}0 0 10 1\n0.5 30 10 1")
 }
