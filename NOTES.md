@@ -18,21 +18,38 @@ None.
 9. A dot from a full brush, 10 to 500 wide, is solid and fades along with my strokes, on any
    porosity. Half a second after the lift, 95% of the pixels within a quarter of a width of its
    center are visibly wet, and half of them stay so two thirds as long as under a stroke, or longer.
-10. A script that's refused leaves the folder exactly as it was, and doesn't make it.
+10. A script or a title that's refused leaves the folder exactly as it was, and doesn't make it.
+11. A title has exactly the frames that I asked for, and always holds on the chosen moment.
+12. Every frame is a true moment of my script, just as a plain run pictures it, and time never runs
+    backward.
+13. A title with a fade ends on dry stone, unless `--until` cut it short.
 
 ## Other rules
-- A mistake in a line is reported before `no stroke` or `no dip`. Any other script runs, even if
-  nothing shows, and may have dry strokes before its first dip.
+- A mistake in a line is reported before `no stroke` or `no dip`. Any other script runs, and may
+  have dry strokes before its first dip. If nothing shows, a plain run goes ahead, and a title is
+  refused.
+- A wrong option is reported before a mistake in the script, and `nothing shows` comes after both,
+  but before a folder is refused.
 - A line ends with LF or CR LF. A lone CR doesn't end a line or a comment.
 - A moment is any 120th of a second, so the frame rate can't change the choice, and the chosen
   moment may fall between frames.
 - A pixel is visibly wet from 6,000 units, on the surface and in the pores together. A full brush
   leaves about 130,000 on each pixel.
-- The frames end once the last stroke and dip are past and no pixel is visibly wet. The last row of
-  water.csv may still show a little unseen damp on the stone.
-- A frame shows the latest 120th of a second that isn't after its time, so frame 0 is dry stone.
+- A plain run's frames end once the last stroke and dip are past and no pixel is visibly wet. The
+  last row of water.csv may still show a little unseen damp on the stone, in a title too.
+- A frame shows the latest 120th of a second that isn't after its time, so a plain run's frame 0 is
+  dry stone.
+- A title starts at the moment before the first that has a visibly wet pixel, and ends at the moment
+  after the last, or at `--until` if writing still shows then. Its specks run from the last moment
+  with at least 1% of the chosen moment's wet pixels, to the end.
+- Of a title's W frames of writing, counted from 0, frame i is i/W of the way from the start to the
+  chosen moment. Of its F frames of fade, counted from 1, frame k is k/F of the way from there to
+  the end, with the specks' time counting a tenth. That goes for a part at its real speed too.
+- A part's frames are its seconds times `--fps`, to the nearest whole number, with a half going up.
+  That's exact for a length of up to 12 decimal places. At its real speed, they're rounded up.
+- A fade that comes to no frames is no fade, so that title ends on the chosen moment.
 - With `--until`, which is rounded to a 120th of a second, the choice is among the moments until then.
-- If no writing ever shows, the chosen moment is 0.
+- If no writing ever shows, a plain run's chosen moment is 0.
 - A mark lasts from when the brush comes down until its stroke ends or reaches a point with no
   pressure. One that travels too little to wet the stone under the brush gets the rest of a dot's
   water as the brush presses down, however briefly. At full pressure that's a mark shorter than 0.85
