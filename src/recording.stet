@@ -23,6 +23,13 @@ pub fn Recording.new(script: Script) -> Recording {
   Recording { script, wet_counts: [scene.stone.wet_pixels], scene }
 }
 
+// Records until the writing has all gone, or until the step `last` if that comes first.
+pub fn Recording.whole(script: Script, last: Int?) -> Recording {
+  var recording = Recording.new(script)
+  while not recording.scene.is_over() and recording.scene.step != last { recording.advance() }
+  recording
+}
+
 pub fn Recording.advance_to(edit self, step: Int) {
   require step >= @scene.step
   claim @scene.step == step
