@@ -6,7 +6,7 @@ import ./ledger
 import ./moments { is_best, is_moment_of, is_within_drying_time, shows_only_so_long }
 import ./picture
 import ./recording { Recording }
-import ./scene { Scene, nearest_step, seconds_at, steps_per_second }
+import ./scene { FrameRate, Scene, nearest_step, seconds_at, steps_per_second }
 import ./script { Script }
 import ./stone { Stone }
 
@@ -40,7 +40,6 @@ Options is cli.Cli {
   script as "SCRIPT", folder as "FOLDER", until as "--until SECONDS"
 }
 
-type FrameRate = Int where 1 <= it <= steps_per_second
 type Seconds = F64 where 0.0 <= it <= F64(script.max_seconds), "must be from 0 to 86400"
 
 // Each case holds the message for the user.

@@ -8,6 +8,8 @@ import ./stone { Stone }
 
 pub const steps_per_second = 120
 
+pub type FrameRate = Int where 1 <= it <= steps_per_second
+
 pub fn seconds_at(step: Int) -> F64 { F64(step) / F64(steps_per_second) }
 
 pub fn nearest_step(seconds: F64) -> Int {
