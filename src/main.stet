@@ -9,12 +9,14 @@ import ./recording { Recording }
 import ./scene { FrameRate, Scene, nearest_step, seconds_at, steps_per_second }
 import ./script { Script }
 import ./stone { Stone }
+import ./timeline { Timeline }
+import ./title { Length, Parts, Title }
 
 // Only a bristle's touch puts water on the stone.
 claim never uses Stone.pour except [brush.touch]
 
 // Files are removed and saved only under these functions' claims.
-claim never uses files except [files.read, lock_folder, clear_folder, save_pictures]
+claim never uses files except [files.read, lock_folder, clear_folder, save_pictures, save_title]
 
 // The folder isn't made or touched until a script that can write has been accepted.
 claim before lock_folder(_) {
@@ -26,6 +28,7 @@ claim before clear_folder(_, _, _) {
 }
 
 claim before save_pictures(writing, _, _, _) { read_script returned _ and writing.can_write() }
+claim before save_title(writing, _, _, _) { read_script returned _ and writing.can_write() }
 
 // Pictures water writing on stone as it spreads, pools and dries away.
 data Options {
@@ -33,11 +36,33 @@ data Options {
   folder: cli.File,     // where to save the pictures
   fps: FrameRate = 24,  // how many frames to save for each second
   until: Seconds?,      // stop at this time, even if writing still shows
+  write: Length?,       // make a title, whose writing takes this long
+  hold: Length?,        // make a title, which rests this long on the most visible moment
+  fade: Length?,        // make a title, whose fading takes this long
   replace: Bool,        // first remove what an earlier run saved in FOLDER
-}
+} where held_frames(hold, fps) >= 1, "--hold must come to one frame or more"
 
 Options is cli.Cli {
-  script as "SCRIPT", folder as "FOLDER", until as "--until SECONDS"
+  script as "SCRIPT",
+  folder as "FOLDER",
+  until as "--until SECONDS",
+  write as "--write SECONDS",
+  hold as "--hold SECONDS",
+  fade as "--fade SECONDS"
+}
+
+fn held_frames(hold: Length?, fps: FrameRate) -> Size {
+  hold.map(seconds => title.frames_in(seconds, fps)) else 1
+}
+
+// Returns none for a plain run.
+fn Options.title_parts(self) -> Parts? {
+  if @write is none and @hold is none and @fade is none { return none }
+  Parts {
+    writing: @write.map(seconds => title.frames_in(seconds, @fps)),
+    held: held_frames(@hold, @fps),
+    fading: @fade.map(seconds => title.frames_in(seconds, @fps)),
+  }
 }
 
 type Seconds = F64 where 0.0 <= it <= F64(script.max_seconds), "must be from 0 to 86400"
@@ -59,6 +84,15 @@ fn read_script(path: Path) -> Script {
   }
 
   writing
+}
+
+fn plan_title(writing: Script, parts: Parts, fps: FrameRate, last: Int?) -> Title {
+  found = Timeline.find(writing, last) else {
+    when = if last is none { "at any moment" } else { "by the time of --until" }
+    fail Failure.bad_script("nothing shows {when}, so there's no title")
+  }
+
+  Title.new(found, parts, fps)
 }
 
 // Makes the folder, and keeps other runs out of it until the lock is dropped. On a disk that has no
@@ -197,6 +231,33 @@ fn summary(frames: Int, fps: FrameRate, best: Scene) -> Text {
     + "with {best.stone.wet_pixels.with_noun("wet pixel", "wet pixels")}"
 }
 
+// Plays the script again, saving the moments that the title shows. Returns a summary.
+fn save_title(writing: Script, plan: Title, fps: FrameRate, folder: Path) -> Text {
+  claim never uses files except [save_frame, save_best, save_table]
+
+  var scene = Scene.new(writing), held: Scene? = none, rows = copy ledger.header
+  for frame in 0..plan.frames() {
+    scene.advance_to(plan.step_at(frame))
+    save_frame(folder, frame, scene)
+    rows.add(ledger.row(frame, scene))
+
+    // best.ppm is saved last, and a copy is quicker than playing the script a third time.
+    if frame == plan.writing { held = scene }
+  }
+
+  save_table(folder, rows)
+  best = held else panic("a title holds for a frame or more")
+  save_best(folder, best)
+  title_summary(plan, fps, best)
+}
+
+fn title_summary(plan: Title, fps: FrameRate, best: Scene) -> Text {
+  (first, last) = (plan.step_at(0), plan.step_at(plan.frames() - 1))
+  summary(plan.frames(), fps, best)
+    + "\ntitle: {plan.writing} writing, {plan.held} held, {plan.fading} fading, "
+    + "from {seconds_at(first).to_fixed(3)} s to {seconds_at(last).to_fixed(3)} s"
+}
+
 fn save_table(folder: Path, rows: Str) {
   // So it can't replace a picture.
   claim before io.save(path, _, _) { path == file_in(folder, "water.csv") }
@@ -239,11 +300,16 @@ fn run(options: Options) {
   claim if not options.replace { io.remove never called }
 
   writing = read_script(options.script.path())
+  last = options.until.map(time => nearest_step(time))
+  planned = options.title_parts().map(parts => plan_title(writing, parts, options.fps, last))
   folder = options.folder.path()
   report = {
     _lock = lock_folder(folder)
     clear_folder(folder, options.script.path(), options.replace)
-    save_pictures(writing, options.fps, options.until.map(time => nearest_step(time)), folder)
+    match planned {
+      some(plan) => save_title(writing, plan, options.fps, folder)
+      none => save_pictures(writing, options.fps, last, folder)
+    }
   } catch io.Error(e) {
     fail Failure.write_failed("{e}")
   }

@@ -339,3 +339,103 @@ test "a script that could write is run, even if nothing shows" with scenarios {
       == CommandResult { stdout: "frames: 4, at 2 a second\n{nothing}" }
   })
 }
+
+const short_line = "size 60 40\nbrush 10\nwarmth 50\ndip 0\nstroke\n0.1 10 20 1\n0.4 50 20 1\n"
+
+const late_dip =
+  "size 120 60\nbrush 20\nwarmth 50\ndip 2\nstroke\n3 20 30 1\n3.5 100 30 1\ndip 30\n"
+
+const two_lines = "size 120 60\nbrush 16\nwarmth 70\ndip 0\nstroke\n0.2 10 20 1\n0.6 110 20 1\n"
+  + "dip 5\nstroke\n6 40 45 0.6\n6.3 80 45 0.6\n"
+
+test "a title's summary gives its parts, and its first and last moments" with scenarios {
+  (text, options, stdout) = each(
+    (
+      short_line,
+      "--write 1 --hold 0.5 --fade 2",
+      "frames: 84, at 24 a second\nmost visible: 2.000 s, with 746 wet pixels\n"
+        + "title: 24 writing, 12 held, 48 fading, from 0.100 s to 6.975 s\n",
+    ),
+    (
+      short_line,
+      "--fps 25 --write 0 --hold 0.58 --fade 0",
+      "frames: 15, at 25 a second\nmost visible: 2.000 s, with 746 wet pixels\n"
+        + "title: 0 writing, 15 held, 0 fading, from 2.000 s to 2.000 s\n",
+    ),
+    (
+      late_dip,
+      "--fps 30 --hold 1",
+      "frames: 263, at 30 a second\nmost visible: 5.058 s, with 2,279 wet pixels\n"
+        + "title: 62 writing, 30 held, 171 fading, from 3.000 s to 11.158 s\n",
+    ),
+    (
+      late_dip,
+      "--fps 12 --fade 1.5 --until 7",
+      "frames: 44, at 12 a second\nmost visible: 5.058 s, with 2,279 wet pixels\n"
+        + "title: 25 writing, 1 held, 18 fading, from 3.000 s to 7.000 s\n",
+    ),
+    (
+      two_lines,
+      "--fps 10 --write 2",
+      "frames: 103, at 10 a second\nmost visible: 0.625 s, with 1,883 wet pixels\n"
+        + "title: 20 writing, 1 held, 82 fading, from 0.200 s to 9.025 s\n",
+    ),
+  )
+
+  with_tool(() => {
+    write_file("new", text)
+    expect run_command("new out {options}") == CommandResult { stdout }
+  })
+}
+
+test "a title goes from dry stone to the chosen picture, holds it and ends dry" with scenarios {
+  with_tool(() => {
+    _ = run_command("dash plain --fps 1")
+    expect run_command("dash out --fps 4 --write 1 --hold 0.75 --fade 2").exit_code == 0
+    (frames, dry) = (frames_in("out"), frames_in("plain")[0])
+    best = read_file_bytes("plain/best.ppm") else panic("no best picture")
+    expect frames.size == 15 and frames[0] == dry and frames[14] == dry and frames[13] != dry
+    expect frames[4..7].all(frame => frame == best) and frames[3] != best and frames[7] != best
+    expect read_file_bytes("out/best.ppm") == best
+  })
+}
+
+test "a title that's refused says why, and leaves the folder alone" with scenarios {
+  unseen = "size 60 40\nbrush 10\ndip 0\nstroke\n0.1 10 20 0\n0.4 50 20 0\n"
+  (text, options, exit_code, words) = each(
+    (unseen, "--hold 1", 1, "nothing shows"),
+    (short_line, "--fade 1 --until 0.1", 1, "nothing shows"),
+    ("{unseen}0.3 1 1 0", "--hold 1", 1, "line 7"),
+    ("stroke\n0 1 1 1\n1 9 9 1", "--hold 1", 1, "no dip"),
+    (short_line, "--write 1 --hold 0.02", 2, "--hold"),
+    (unseen, "--hold 0", 2, "--hold"),
+    ("brush 0", "--hold 0.49 --fps 1", 2, "--hold"),
+    (short_line, "--hold 600.001", 2, "--hold"),
+    (short_line, "--write -0.001", 2, "--write"),
+    (short_line, "--write 1e300", 2, "--write"),
+    (short_line, "--fade 601", 2, "--fade"),
+    (short_line, "--fade nan", 2, "--fade"),
+  )
+
+  has_earlier_run = each(false, true)
+  with_tool(() => {
+    write_file("new", text)
+    if has_earlier_run { _ = run_command("dash out --until 0") }
+    changes = changes_to_disk()
+    result = run_command("new out {options} --replace")
+    expect result.exit_code == exit_code and result.stdout == "" and result.stderr.contains(words)
+    expect changes_to_disk() == changes and io.exists("out") == has_earlier_run
+  })
+}
+
+test "a title replaces an earlier run only with --replace" with scenarios {
+  with_tool(() => {
+    _ = run_command("dash out --fps 8")
+    earlier = frames_in("out")
+    result = run_command("dash out --fade 1")
+    expect result.exit_code == 2 and result.stdout == "" and result.stderr.contains("--replace")
+    expect frames_in("out") == earlier
+    expect run_command("dash out --write 0 --fade 0 --replace").exit_code == 0
+    expect frames_in("out").size == 1
+  })
+}
