@@ -439,3 +439,129 @@ test "a title replaces an earlier run only with --replace" with scenarios {
     expect frames_in("out").size == 1
   })
 }
+
+// A slow model of a title, written from the ticket's words. `wet` has the visibly wet pixels of
+// each moment that counts, and the lengths are in hundredths of a second. Returns each frame's
+// moment.
+fn model_title(wet: [Int], fps: Int, write: Int?, hold: Int?, fade: Int?) -> List<Int> {
+  var start = 0, chosen = 0, specks = 0, end = 0
+  while wet[start + 1] == 0 { start += 1 }
+  for moment, count in wet {
+    if count > wet[chosen] { chosen = moment }
+    if F64(count) >= F64(wet[chosen]) / 100.0 { specks = moment }
+    if count > 0 or (moment > 0 and wet[moment - 1] > 0) { end = moment }
+  }
+
+  // What shows at each 1,200th of a second of the shortened time, and then at its end.
+  var ticks = List<Int>()
+  for moment in chosen..end {
+    ticks.grow_by(if moment < specks { 10 } else { 1 }, moment)
+  }
+
+  fade_ticks = ticks.size
+  ticks.push(end)
+
+  writing = model_frames(write, 10 * (chosen - start), fps)
+  fading = model_frames(fade, fade_ticks, fps)
+  List.filled_by(writing, frame => (start * (writing - frame) + chosen * frame) / writing)
+    + List.filled(model_frames(hold, 1, fps), chosen)
+    + List.filled_by(fading, index => ticks[(index + 1) * fade_ticks / fading])
+}
+
+// With no length, it's the frames that cover so many 1,200ths of a second.
+fn model_frames(hundredths: Int?, ticks: Int, fps: Int) -> Int {
+  if hundredths is some(length) { return (length * fps + 50) / 100 }
+  var frames = 0
+  while frames * 1200 < ticks * fps { frames += 1 }
+  frames
+}
+
+type Hundredths = Int where 0 <= it <= 300
+
+fn option(name: Str, hundredths: Int?) -> Text {
+  if hundredths is some(length) {
+    " --{name} {length / 100}.{(length % 100).zero_pad(2)}"
+  } else {
+    ""
+  }
+}
+
+// The table's rows, without their frames' numbers.
+fn amounts_in(folder: Str) -> List<Text> {
+  text = read_file("{folder}/water.csv") else panic("no table")
+  var rows = List<Text>()
+  for frame, line in text.lines()[1..] {
+    rows.push(line.strip_prefix("{frame},") else panic("a row has the wrong number"))
+  }
+
+  rows
+}
+
+// The first mark may have dried before the second is written, and either may be larger or unseen.
+data Marks { first_pressure: Tick, second_pressure: Tick, second_start: Hundredths }
+
+fn Marks.script(self) -> Text {
+  (first, second) = (F64(@first_pressure) / 6.0, F64(@second_pressure) / 6.0)
+  start = 0.2 + F64(@second_start) / 100.0
+
+  // They can cover hundreds of pixels, since with fewer there would be no specks.
+  "size 60 24\nbrush 12\nwarmth 70\ndip 0\nstroke\n0.05 2 7 {first}\n0.2 58 7 {first}\n"
+    + "dip {start}\nstroke\n{start} 2 17 {second}\n{start + 0.1} 58 17 {second}\n"
+}
+
+data Request {
+  fps: FrameRate,
+  write: Hundredths? = none,
+  hold: Hundredths? = none,
+  fade: Hundredths? = none,
+  until: Hundredths? = none,
+} where write is not none or hold is not none or fade is not none
+
+// A title's pictures and rows are a plain run's, at the moments that the model gives.
+fn check_against_model(marks: Marks, request: Request) {
+  Request { fps, write, hold, fade, until } = request
+  lengths = option("write", write) + option("hold", hold) + option("fade", fade)
+  write_file("new", marks.script())
+  _ = run_command("new plain --fps 120{option("until", until)}")
+  (pictures, rows) = (frames_in("plain"), amounts_in("plain"))
+  wet = rows.map(row => row.split(',').get(1)?.to_int() else panic("no count"))
+  result = run_command("new out --fps {fps}{lengths}{option("until", until)}")
+  if model_frames(hold, 1, fps) == 0 {
+    expect result.exit_code == 2 and not io.exists("out")
+  } else if wet.max() == 0 {
+    expect result.exit_code == 1 and not io.exists("out")
+  } else {
+    shown = model_title(wet, fps, write, hold, fade)
+    expect result.stdout.starts_with("frames: {shown.size}, at {fps} a second\n")
+    expect amounts_in("out") == shown.map(moment => rows[moment])
+    expect frames_in("out") == shown.map(moment => pictures[moment])
+    expect read_file_bytes("out/best.ppm") == read_file_bytes("plain/best.ppm")
+  }
+}
+
+test "any title is as the model says" (marks: Marks, request: Request) with scenarios {
+  set_time_limit(120s)
+  with_tool(() => check_against_model(marks, request))
+}
+
+test "a title with specks, and a wait before a later stroke, is as the model says" with scenarios {
+  set_time_limit(120s)
+
+  marks = Marks { first_pressure: 6, second_pressure: 3, second_start: 300 }
+  request = each(
+    Request { fps: 120, hold: 5 },
+    Request { fps: 25, write: 58, fade: 250 },
+    Request { fps: 60, fade: 100, until: 300 },
+  )
+
+  with_tool(() => check_against_model(marks, request))
+}
+
+test "a title and another run at once leave what they would one after the other" with scenarios {
+  other = each("--fps 2 --until 0.5", "--fps 1 --write 0 --fade 0")
+  with_tool(() => {
+    scenarios.check_concurrent("dash out --fps 1 --fade 1 --replace", "dash out {other}", busy: [
+      "another run",
+    ])
+  })
+}
