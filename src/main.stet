@@ -3,7 +3,7 @@ import io
 import system
 import ./brush
 import ./ledger
-import ./moments { is_best, is_moment_of, is_within_drying_time, shows_only_so_long }
+import ./moments { is_best, is_moment_of, is_within_drying_time, shows_only_so_long, wet_count }
 import ./picture
 import ./recording { Recording }
 import ./scene { FrameRate, Scene, nearest_step, seconds_at, steps_per_second }
@@ -55,6 +55,8 @@ fn held_frames(hold: Length?, fps: FrameRate) -> Size {
   hold.map(seconds => title.frames_in(seconds, fps)) else 1
 }
 
+fn Options.last_step(self) -> Size? { @until.map(time => nearest_step(time)) }
+
 // Returns none for a plain run.
 fn Options.title_parts(self) -> Parts? {
   if @write is none and @hold is none and @fade is none { return none }
@@ -86,7 +88,12 @@ fn read_script(path: Path) -> Script {
   writing
 }
 
-fn plan_title(writing: Script, parts: Parts, fps: FrameRate, last: Int?) -> Title {
+fn plan_title(writing: Script, parts: Parts, fps: FrameRate, last: Size?) -> Title {
+  claim if succeeds { result.timeline.fits(writing, last) and result.has(parts) }
+
+  // It's refused only if nothing shows.
+  claim fails == (Timeline.find(writing, last) is none)
+
   found = Timeline.find(writing, last) else {
     when = if last is none { "at any moment" } else { "by the time of --until" }
     fail Failure.bad_script("nothing shows {when}, so there's no title")
@@ -233,10 +240,61 @@ fn summary(frames: Int, fps: FrameRate, best: Scene) -> Text {
 
 // Plays the script again, saving the moments that the title shows. Returns a summary.
 fn save_title(writing: Script, plan: Title, fps: FrameRate, folder: Path) -> Text {
+  // There are just the planned frames, without a gap, and each is the script's moment for its
+  // place.
+  claim if succeeds {
+    save_frame.calls.size == plan.writing + plan.held + plan.fading
+  }
+
+  claim before save_frame(_, number, scene) {
+    number == save_frame.calls.size
+      and is_moment_of(writing, scene)
+      and plan.shows(number, scene.step)
+  }
+
+  // Time never runs backward.
+  claim before save_frame(_, _, scene) {
+    every save_frame(_, _, earlier) returned _ { earlier.step <= scene.step }
+  }
+
+  // It holds on the best moment, which is the one in best.ppm and in the summary.
+  claim before save_frame(_, number, scene) {
+    if plan.writing <= number < plan.writing + plan.held {
+      every last: Size? {
+        if plan.timeline.fits(writing, last) { is_best(writing, scene, last) }
+      }
+    }
+  }
+
+  claim before save_best(_, scene) {
+    every last: Size? {
+      if plan.timeline.fits(writing, last) { is_best(writing, scene, last) }
+    }
+  }
+
+  claim if succeeds {
+    any save_best(_, best) returned _ { result == title_summary(plan, fps, best) }
+  }
+
+  // A fade ends on dry stone, unless the time is up first.
+  claim before save_frame(_, number, scene) {
+    if plan.fading > 0 and number == plan.writing + plan.held + plan.fading - 1 {
+      every last: Size? {
+        if plan.timeline.fits(writing, last) { wet_count(scene) == 0 or scene.step == last }
+      }
+    }
+  }
+
   claim never uses files except [save_frame, save_best, save_table]
 
   var scene = Scene.new(writing), held: Scene? = none, rows = copy ledger.header
   for frame in 0..plan.frames() {
+    invariant frame == save_frame.calls.size and is_moment_of(writing, scene)
+    invariant every save_frame(_, _, earlier) returned _ { earlier.step <= scene.step }
+    invariant if held is some(kept) {
+      is_moment_of(writing, kept) and kept.step == plan.timeline.chosen
+    }
+
     scene.advance_to(plan.step_at(frame))
     save_frame(folder, frame, scene)
     rows.add(ledger.row(frame, scene))
@@ -299,8 +357,21 @@ fn save_picture(path: Path, stone: Stone) {
 fn run(options: Options) {
   claim if not options.replace { io.remove never called }
 
+  // A title is planned as she asked, and before the folder is made or touched.
+  claim before lock_folder(_) { options.title_parts() is none or plan_title returned _ }
+  claim before clear_folder(_, _, _) { lock_folder returned _ }
+  claim if succeeds {
+    (save_title returned _) == (options.title_parts() is not none)
+  }
+
+  claim before save_title(writing, plan, _, _) {
+    plan.timeline.fits(writing, options.last_step())
+      and options.title_parts() is some(parts)
+      and plan.has(parts)
+  }
+
   writing = read_script(options.script.path())
-  last = options.until.map(time => nearest_step(time))
+  last = options.last_step()
   planned = options.title_parts().map(parts => plan_title(writing, parts, options.fps, last))
   folder = options.folder.path()
   report = {

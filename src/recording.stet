@@ -24,7 +24,11 @@ pub fn Recording.new(script: Script) -> Recording {
 }
 
 // Records until the writing has all gone, or until the step `last` if that comes first.
-pub fn Recording.whole(script: Script, last: Int?) -> Recording {
+pub fn Recording.whole(script: Script, last: Size?) -> Recording {
+  claim identical(result.script, script)
+  claim result.scene.step <= (last else result.scene.step)
+  claim result.scene.is_over() or result.scene.step == last
+
   var recording = Recording.new(script)
   while not recording.scene.is_over() and recording.scene.step != last { recording.advance() }
   recording
