@@ -17,6 +17,10 @@ END
 test "$(wc -c < large/best.ppm)" -eq $((17 + 3 * 8192 * 8192))
 rm -r large
 
+"$PROGRAM" large.txt large --fps 1 --until 0.05 --hold 1 | grep '^title: 1 writing, 1 held, 0 fading,'
+cmp large/frame-0001.ppm large/best.ppm
+rm -r large
+
 # A whole day would be 86,401 files, so stop after an hour.
 printf 'size 1 1\nbrush 1\ndip 0\ndip 86400\nstroke\n0 0.5 0.5 1\n86400 0.5 0.5 1\n' > long.txt
 "$PROGRAM" long.txt long --fps 1 --until 3600 | grep '^frames: 3601,'
