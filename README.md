@@ -14,6 +14,7 @@ names have four digits or more, so from frame 10,000 on they no longer sort by n
 |-|-|
 | `--fps N` | Frames a second, from 1 to 120. At the usual 24, the example makes 1.4 GB in about 15 seconds |
 | `--until SECONDS` | Stop then, even if writing still shows |
+| `--write SECONDS`, `--hold SECONDS`, `--fade SECONDS` | Make a title, as below. Each is from 0 to 600 |
 | `--replace` | First remove an earlier run's files from the folder. Without it, such a folder is refused |
 
 `--replace` goes by a file's name alone, so it also removes a file of your own that's called
@@ -26,6 +27,36 @@ It exits with 1 for a mistake in the script, with 2 for a wrong option, a script
 or a folder that's refused, and with 3 if it can't save. A script with no stroke, or with no dip
 earlier than its last point, counts as a mistake. A script that's refused leaves the folder as it
 was.
+
+## Making a title
+
+To fit the example into ten seconds:
+
+    tmp/main examples/water-stone.txt tmp/title --write 3 --hold 2 --fade 5
+
+It prints the title's parts, and the moments of its first and last frames:
+
+    frames: 240, at 24 a second
+    most visible: 10.242 s, with 107,129 wet pixels
+    title: 72 writing, 48 held, 120 fading, from 0.200 s to 39.250 s
+
+Any of the three options makes a title. The water behaves as ever, and only the moments that the
+frames show are different. The frames are numbered straight through the three parts:
+
+| Part | What it shows | If it's left out |
+|-|-|-|
+| `--write` | From just before the first writing shows, up to the chosen moment | Real speed |
+| `--hold` | The chosen moment, exactly as in `best.ppm` | One frame |
+| `--fade` | From there until the last writing has gone, with any later strokes and waits. The specks, once there's less than 1% of the chosen moment's wet pixels for good, pass ten times as fast as the rest | Real speed, but for the specks |
+
+A part's frames are its seconds times `--fps`, to the nearest whole number. `--write 0` begins on
+the chosen moment, and `--fade 0` ends on it. With `--until`, only the moments until then count, so
+the title may end with writing still on the stone. In `water.csv`, each row has the seconds and the
+amounts of the moment that its frame shows.
+
+A title plays the script through once before it saves anything, so the folder stays empty, or as it
+was, for a while. It's refused with 2 if its hold comes to no frames, and with 1 if nothing shows.
+Either leaves the folder as it was.
 
 ## Writing a script
 
@@ -71,12 +102,19 @@ These are proved for every script. They say nothing of a run that has stopped wi
   A visibly wet pixel is darker than dry stone, and any other is exactly like dry stone. How much
   darker is only tested.
 - **The writing dries away.** After the last dip and point, nothing is added, and the stone loses
-  water at every step until it has none. Once no pixel shows, none shows again. The frames end with
-  the first one that's so, or at `--until`. The proved limit on the wait is loose, at one step for
-  each unit of water, so how fast it really dries is only tested.
-- **Each frame shows its own time.** The frames are numbered without a gap, no two have the same
-  name, and the water in each depends on nothing but the script and that time. That a second run
-  saves the same bytes is only tested.
+  water at every step until it has none. Once no pixel shows, none shows again. A plain run's frames
+  end with the first one that's so, or at `--until`. The proved limit on the wait is loose, at one
+  step for each unit of water, so how fast it really dries is only tested.
+- **Each frame of a plain run shows its own time.** The frames are numbered without a gap, no two
+  have the same name, and the water in each depends on nothing but the script and that time. That a
+  second run saves the same bytes is only tested.
+- **A title has just its three parts' frames, and holds on the chosen moment.** Each frame is the
+  script's true moment for its place in its part, and time never runs backward. A fade ends on dry
+  stone, or at `--until`. A part at its real speed has the fewest frames that cover its time.
+  Turning the seconds that you give into frames is only tested, and so is that a frame has the same
+  bytes as a plain run's.
+- **A title is refused for showing nothing just when that's so,** and before the folder is
+  made or touched. Refusing a wrong length is only tested.
 - **A script that's accepted** has strokes of two points or more, on the stone and in order of time.
   That its numbers are read rightly, and that good lines are accepted, are only tested.
 - **A script that's refused leaves the folder alone.** The folder isn't made, locked, cleared or
