@@ -54,9 +54,9 @@ the chosen moment, and `--fade 0` ends on it. With `--until`, only the moments u
 the title may end with writing still on the stone. In `water.csv`, each row has the seconds and the
 amounts of the moment that its frame shows.
 
-A title plays the script through once before it saves anything, so the folder stays empty, or as it
-was, for a while. It's refused with 2 if its hold comes to no frames, and with 1 if nothing shows.
-Either leaves the folder as it was.
+A title plays the script through once before it makes or touches the folder, so its first frame
+takes a while to appear. It's refused with 2 if its hold comes to no frames, and with 1 if nothing
+shows. Either leaves the folder as it was.
 
 ## Writing a script
 
