@@ -1,7 +1,10 @@
 # Notes
 
 ## Open questions
-None.
+- Should a matte show damp that's too faint to count as wet? I took the ticket's "wet pixel" to mean
+  a visibly wet one, so a pixel under 6,000 units is white, and the lightest gray is 231. Graying it
+  from 250 units would soften the edges, but would break rules 4 and 13, and leave a ghost of the
+  writing in the last frame.
 
 ## Rules that must always hold
 1. No water goes missing, and none comes from nowhere. Every whole unit that I dipped is in the
@@ -10,7 +13,7 @@ None.
    goes for a dot too.
 3. The chosen moment has the most visibly wet pixels. Of several that tie, it's the earliest.
 4. What's counted is what I see: a pixel is drawn darker than dry stone exactly when it counts as
-   visibly wet.
+   visibly wet. That goes for a matte too, whose dry stone is white.
 5. My writing always dries away in the end.
 6. The same script always gives the same pictures.
 7. A run never removes my script, or a file whose name no run could have saved.
@@ -23,6 +26,9 @@ None.
 12. Every frame is a true moment of my script, just as a plain run pictures it, and time never runs
     backward.
 13. A title with a fade ends on dry stone, unless `--until` cut it short.
+14. `--matte` changes nothing but the pictures' colors, so a matte lines up frame for frame with the
+    same run on paving.
+15. In a matte, a pixel's level depends on its own water alone, and more water is never lighter.
 
 ## Other rules
 - A mistake in a line is reported before `no stroke` or `no dip`. Any other script runs, and may
@@ -35,6 +41,8 @@ None.
   moment may fall between frames.
 - A pixel is visibly wet from 6,000 units, on the surface and in the pores together. A full brush
   leaves about 130,000 on each pixel.
+- In a matte, a visibly wet pixel's red, green and blue are all 255, less one for every whole 250
+  units of its water, and never below 0. Any other pixel is pure white.
 - A plain run's frames end once the last stroke and dip are past and no pixel is visibly wet. The
   last row of water.csv may still show a little unseen damp on the stone, in a title too.
 - A frame shows the latest 120th of a second that isn't after its time, so a plain run's frame 0 is
