@@ -326,7 +326,7 @@ fn save_table(folder: Path, rows: Str) {
 
 fn save_frame(folder: Path, number: Int, scene: Scene) {
   claim before io.save(path, file, _) {
-    path == file_in(folder, frame_name(number)) and picture.depicts(file, scene.stone)
+    path == file_in(folder, frame_name(number)) and picture.depicts(file, scene.stone, :paving)
   }
 
   claim if succeeds { io.save returned _ }
@@ -337,7 +337,7 @@ fn save_frame(folder: Path, number: Int, scene: Scene) {
 
 fn save_best(folder: Path, scene: Scene) {
   claim before io.save(path, file, _) {
-    path == file_in(folder, "best.ppm") and picture.depicts(file, scene.stone)
+    path == file_in(folder, "best.ppm") and picture.depicts(file, scene.stone, :paving)
   }
 
   claim if succeeds { io.save returned _ }
@@ -347,11 +347,11 @@ fn save_best(folder: Path, scene: Scene) {
 }
 
 fn save_picture(path: Path, stone: Stone) {
-  claim before io.save(to, file, _) { to == path and picture.depicts(file, stone) }
+  claim before io.save(to, file, _) { to == path and picture.depicts(file, stone, :paving) }
   claim if succeeds { io.save returned _ }
   claim never uses files except [io.save]
 
-  io.save(path, picture.ppm(stone), durable: false)
+  io.save(path, picture.ppm(stone, :paving), durable: false)
 }
 
 fn run(options: Options) {

@@ -1,19 +1,30 @@
-// Draws the stone and its water as a binary PPM.
+// Draws the water, with or without its stone, as a binary PPM.
 import ./paving { Channel, Color }
 import ./stone { Spot, Stone, visible_water }
 
-pub fn ppm(stone: Stone) -> List<u8> {
-  claim depicts(result, stone)
+// A matte is the water alone, dark on white.
+pub type Look = paving | matte
 
-  concat(["P6\n{stone.width} {stone.height}\n255\n", pixels(stone)])
+pub fn ppm(stone: Stone, look: Look) -> List<u8> {
+  claim depicts(result, stone, look)
+
+  pixels = match look {
+    :paving => paving_pixels(stone)
+    :matte => matte_pixels(stone.spots)
+  }
+
+  concat(["P6\n{stone.width} {stone.height}\n255\n", pixels])
 }
 
 // The file is a PPM of the stone's size and nothing more, in which each pixel shows its own water.
-pub spec fn depicts(file: [u8], stone: Stone) -> Bool {
+pub spec fn depicts(file: [u8], stone: Stone, look: Look) -> Bool {
   header = "P6\n{stone.width} {stone.height}\n255\n".bytes
   file.size == header.size + 3 * stone.width * stone.height
     and file[..header.size] == header
-    and shows_all(file[header.size..], stone)
+    and match look {
+      :paving => shows_all(file[header.size..], stone)
+      :matte => is_matte_of(file[header.size..], stone.spots)
+    }
 }
 
 spec fn shows_all(bytes: [u8], stone: Stone) -> Bool {
@@ -23,7 +34,7 @@ spec fn shows_all(bytes: [u8], stone: Stone) -> Bool {
 }
 
 // Returns three bytes for each pixel.
-fn pixels(stone: Stone) -> List<u8> {
+fn paving_pixels(stone: Stone) -> List<u8> {
   claim shows_all(result, stone)
 
   var bytes = List.filled(3 * stone.spots.size, u8(0))
@@ -92,3 +103,33 @@ fn dimmed(level: Channel, tone: Int) -> u8 {
 
   u8(Int(level) * tone.clamp(0, 248) / 256)
 }
+
+spec fn is_matte_of(bytes: [u8], spots: [Spot]) -> Bool {
+  bytes.size == 3 * spots.size and every at, spot in spots {
+    level = level_for(spot.film + spot.soaked)
+    bytes[3 * at] == level and bytes[3 * at + 1] == level and bytes[3 * at + 2] == level
+  }
+}
+
+spec fn level_for(water: Int) -> Int {
+  if water < 6000 { 255 } else if water >= 63_750 { 0 } else { 255 - water / 250 }
+}
+
+// Returns three bytes for each pixel. It isn't given the grains, so no paving can come through.
+fn matte_pixels(spots: [Spot]) -> List<u8> {
+  claim is_matte_of(result, spots)
+
+  var bytes = List.filled(3 * spots.size, u8(255))
+  for at, spot in spots {
+    // Fainter damp stays white, or the last frame would keep a ghost of the writing.
+    if not spot.is_visibly_wet() { continue }
+    level = u8(max(255 - spot.water() / water_per_level, 0))
+    bytes[3 * at] = level
+    bytes[3 * at + 1] = level
+    bytes[3 * at + 2] = level
+  }
+
+  bytes
+}
+
+const water_per_level = 250
