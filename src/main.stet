@@ -4,7 +4,7 @@ import system
 import ./brush
 import ./ledger
 import ./moments { is_best, is_moment_of, is_within_drying_time, shows_only_so_long, wet_count }
-import ./picture
+import ./picture { Look }
 import ./recording { Recording }
 import ./scene { FrameRate, Scene, nearest_step, seconds_at, steps_per_second }
 import ./script { Script }
@@ -27,8 +27,8 @@ claim before clear_folder(_, _, _) {
   any read_script(_) returned writing { writing.can_write() }
 }
 
-claim before save_pictures(writing, _, _, _) { read_script returned _ and writing.can_write() }
-claim before save_title(writing, _, _, _) { read_script returned _ and writing.can_write() }
+claim before save_pictures(writing, _, _, _, _) { read_script returned _ and writing.can_write() }
+claim before save_title(writing, _, _, _, _) { read_script returned _ and writing.can_write() }
 
 // Pictures water writing on stone as it spreads, pools and dries away.
 data Options {
@@ -39,6 +39,7 @@ data Options {
   write: Length?,       // make a title, whose writing takes this long
   hold: Length?,        // make a title, which rests this long on the most visible moment
   fade: Length?,        // make a title, whose fading takes this long
+  matte: Bool,          // show the water alone, dark on white, without the paving
   replace: Bool,        // first remove what an earlier run saved in FOLDER
 } where held_frames(hold, fps) >= 1, "--hold must come to one frame or more"
 
@@ -56,6 +57,10 @@ fn held_frames(hold: Length?, fps: FrameRate) -> Size {
 }
 
 fn Options.last_step(self) -> Size? { @until.map(time => nearest_step(time)) }
+
+fn Options.look(self) -> Look {
+  if @matte { :matte } else { :paving }
+}
 
 // Returns none for a plain run.
 fn Options.title_parts(self) -> Parts? {
@@ -174,9 +179,9 @@ fn is_output_name(name: Str) -> Bool {
 }
 
 // Saves frames until the writing has all gone, or the step `last` is past. Returns a summary.
-fn save_pictures(writing: Script, fps: FrameRate, last: Int?, folder: Path) -> Text {
+fn save_pictures(writing: Script, fps: FrameRate, last: Int?, folder: Path, look: Look) -> Text {
   // The frames are numbered without a gap, and each is the script's moment for its own time.
-  claim before save_frame(_, number, scene) {
+  claim before save_frame(_, number, scene, _) {
     number == save_frame.calls.size
       and is_moment_of(writing, scene)
       and scene.step == number * 120 / fps
@@ -184,22 +189,22 @@ fn save_pictures(writing: Script, fps: FrameRate, last: Int?, folder: Path) -> T
   }
 
   // They end as soon as the writing has gone, and no sooner unless the time is up.
-  claim before save_frame(_, _, _) {
-    every save_frame(_, _, earlier) returned _ { not earlier.is_over() }
+  claim before save_frame(_, _, _, _) {
+    every save_frame(_, _, earlier, _) returned _ { not earlier.is_over() }
   }
 
   claim if succeeds {
-    (any save_frame(_, _, scene) returned _ { scene.is_over() })
+    (any save_frame(_, _, scene, _) returned _ { scene.is_over() })
       or (last is some(step) and save_frame.calls.size * 120 / fps > step)
   }
 
   // And they do end.
-  claim before save_frame(_, number, _) { is_within_drying_time(writing, number) }
+  claim before save_frame(_, number, _, _) { is_within_drying_time(writing, number) }
 
   // The best moment is the one that's pictured, and the one that the summary is about.
-  claim before save_best(_, scene) { is_best(writing, scene, last) }
+  claim before save_best(_, scene, _) { is_best(writing, scene, last) }
   claim if succeeds {
-    any save_best(_, best) returned _ { result == summary(save_frame.calls.size, fps, best) }
+    any save_best(_, best, _) returned _ { result == summary(save_frame.calls.size, fps, best) }
   }
 
   claim never uses files except [save_frame, save_best, save_table]
@@ -220,7 +225,7 @@ fn save_pictures(writing: Script, fps: FrameRate, last: Int?, folder: Path) -> T
     }
 
     recording.advance_to(step)
-    save_frame(folder, frames, recording.scene)
+    save_frame(folder, frames, recording.scene, look)
     rows.add(ledger.row(frames, recording.scene))
     frames += 1
     if recording.scene.is_over() { break }
@@ -228,7 +233,7 @@ fn save_pictures(writing: Script, fps: FrameRate, last: Int?, folder: Path) -> T
 
   save_table(folder, rows)
   best = recording.best_scene()
-  save_best(folder, best)
+  save_best(folder, best, look)
   summary(frames, fps, best)
 }
 
@@ -239,26 +244,26 @@ fn summary(frames: Int, fps: FrameRate, best: Scene) -> Text {
 }
 
 // Plays the script again, saving the moments that the title shows. Returns a summary.
-fn save_title(writing: Script, plan: Title, fps: FrameRate, folder: Path) -> Text {
+fn save_title(writing: Script, plan: Title, fps: FrameRate, folder: Path, look: Look) -> Text {
   // There are just the planned frames, without a gap, and each is the script's moment for its
   // place.
   claim if succeeds {
     save_frame.calls.size == plan.writing + plan.held + plan.fading
   }
 
-  claim before save_frame(_, number, scene) {
+  claim before save_frame(_, number, scene, _) {
     number == save_frame.calls.size
       and is_moment_of(writing, scene)
       and plan.shows(number, scene.step)
   }
 
   // Time never runs backward.
-  claim before save_frame(_, _, scene) {
-    every save_frame(_, _, earlier) returned _ { earlier.step <= scene.step }
+  claim before save_frame(_, _, scene, _) {
+    every save_frame(_, _, earlier, _) returned _ { earlier.step <= scene.step }
   }
 
   // It holds on the best moment, which is the one in best.ppm and in the summary.
-  claim before save_frame(_, number, scene) {
+  claim before save_frame(_, number, scene, _) {
     if plan.writing <= number < plan.writing + plan.held {
       every last: Size? {
         if plan.timeline.fits(writing, last) { is_best(writing, scene, last) }
@@ -266,18 +271,18 @@ fn save_title(writing: Script, plan: Title, fps: FrameRate, folder: Path) -> Tex
     }
   }
 
-  claim before save_best(_, scene) {
+  claim before save_best(_, scene, _) {
     every last: Size? {
       if plan.timeline.fits(writing, last) { is_best(writing, scene, last) }
     }
   }
 
   claim if succeeds {
-    any save_best(_, best) returned _ { result == title_summary(plan, fps, best) }
+    any save_best(_, best, _) returned _ { result == title_summary(plan, fps, best) }
   }
 
   // A fade ends on dry stone, unless the time is up first.
-  claim before save_frame(_, number, scene) {
+  claim before save_frame(_, number, scene, _) {
     if plan.fading > 0 and number == plan.writing + plan.held + plan.fading - 1 {
       every last: Size? {
         if plan.timeline.fits(writing, last) { wet_count(scene) == 0 or scene.step == last }
@@ -290,13 +295,13 @@ fn save_title(writing: Script, plan: Title, fps: FrameRate, folder: Path) -> Tex
   var scene = Scene.new(writing), held: Scene? = none, rows = copy ledger.header
   for frame in 0..plan.frames() {
     invariant frame == save_frame.calls.size and is_moment_of(writing, scene)
-    invariant every save_frame(_, _, earlier) returned _ { earlier.step <= scene.step }
+    invariant every save_frame(_, _, earlier, _) returned _ { earlier.step <= scene.step }
     invariant if held is some(kept) {
       is_moment_of(writing, kept) and kept.step == plan.timeline.chosen
     }
 
     scene.advance_to(plan.step_at(frame))
-    save_frame(folder, frame, scene)
+    save_frame(folder, frame, scene, look)
     rows.add(ledger.row(frame, scene))
 
     // best.ppm is saved last, and a copy is quicker than playing the script a third time.
@@ -305,7 +310,7 @@ fn save_title(writing: Script, plan: Title, fps: FrameRate, folder: Path) -> Tex
 
   save_table(folder, rows)
   best = held else panic("a title holds for a frame or more")
-  save_best(folder, best)
+  save_best(folder, best, look)
   title_summary(plan, fps, best)
 }
 
@@ -324,34 +329,34 @@ fn save_table(folder: Path, rows: Str) {
   io.save(file_in(folder, "water.csv"), rows, durable: false)
 }
 
-fn save_frame(folder: Path, number: Int, scene: Scene) {
+fn save_frame(folder: Path, number: Int, scene: Scene, look: Look) {
   claim before io.save(path, file, _) {
-    path == file_in(folder, frame_name(number)) and picture.depicts(file, scene.stone, :paving)
+    path == file_in(folder, frame_name(number)) and picture.depicts(file, scene.stone, look)
   }
 
   claim if succeeds { io.save returned _ }
   claim never uses files except [save_picture]
 
-  save_picture(file_in(folder, frame_name(number)), scene.stone)
+  save_picture(file_in(folder, frame_name(number)), scene.stone, look)
 }
 
-fn save_best(folder: Path, scene: Scene) {
+fn save_best(folder: Path, scene: Scene, look: Look) {
   claim before io.save(path, file, _) {
-    path == file_in(folder, "best.ppm") and picture.depicts(file, scene.stone, :paving)
+    path == file_in(folder, "best.ppm") and picture.depicts(file, scene.stone, look)
   }
 
   claim if succeeds { io.save returned _ }
   claim never uses files except [save_picture]
 
-  save_picture(file_in(folder, "best.ppm"), scene.stone)
+  save_picture(file_in(folder, "best.ppm"), scene.stone, look)
 }
 
-fn save_picture(path: Path, stone: Stone) {
-  claim before io.save(to, file, _) { to == path and picture.depicts(file, stone, :paving) }
+fn save_picture(path: Path, stone: Stone, look: Look) {
+  claim before io.save(to, file, _) { to == path and picture.depicts(file, stone, look) }
   claim if succeeds { io.save returned _ }
   claim never uses files except [io.save]
 
-  io.save(path, picture.ppm(stone, :paving), durable: false)
+  io.save(path, picture.ppm(stone, look), durable: false)
 }
 
 fn run(options: Options) {
@@ -364,7 +369,7 @@ fn run(options: Options) {
     (save_title returned _) == (options.title_parts() is not none)
   }
 
-  claim before save_title(writing, plan, _, _) {
+  claim before save_title(writing, plan, _, _, _) {
     plan.timeline.fits(writing, options.last_step())
       and options.title_parts() is some(parts)
       and plan.has(parts)
@@ -378,8 +383,8 @@ fn run(options: Options) {
     _lock = lock_folder(folder)
     clear_folder(folder, options.script.path(), options.replace)
     match planned {
-      some(plan) => save_title(writing, plan, options.fps, folder)
-      none => save_pictures(writing, options.fps, last, folder)
+      some(plan) => save_title(writing, plan, options.fps, folder, options.look())
+      none => save_pictures(writing, options.fps, last, folder, options.look())
     }
   } catch io.Error(e) {
     fail Failure.write_failed("{e}")

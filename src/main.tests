@@ -565,3 +565,92 @@ test "a title and another run at once leave what they would one after the other"
     ])
   })
 }
+
+const one_pixel = "size 1 1\nbrush 1\nwarmth 70\ndip 0\nstroke\n0.1 0.5 0.5 1\n0.3 0.5 0.5 1\n"
+
+fn gray_pixel(level: u8) -> List<u8> { concat(["P6\n1 1\n255\n", [level, level, level]]) }
+
+test "a matte of one pixel goes from white to black, and lightens as it dries" with scenarios {
+  with_tool(() => {
+    write_file("new", one_pixel)
+    expect run_command("new out --matte --fps 5 --until 12.8") == CommandResult {
+      stdout: "frames: 65, at 5 a second\nmost visible: 0.108 s, with 1 wet pixel\n",
+    }
+
+    frames = frames_in("out")
+    for (frame, level) in [(0, 255), (1, 0), (58, 46), (60, 131), (64, 229)] {
+      expect frames[frame] == gray_pixel(u8(level))
+    }
+
+    expect read_file_bytes("out/best.ppm") == gray_pixel(0)
+  })
+}
+
+test "a folder of mattes is an earlier run like any other" with scenarios {
+  with_tool(() => {
+    write_file("new", one_pixel)
+    _ = run_command("new out --matte --fps 5 --until 12.8")
+    earlier = frames_in("out")
+    refused = run_command("new out --fps 5")
+    expect refused.exit_code == 2 and refused.stdout == "" and refused.stderr.contains("--replace")
+    expect frames_in("out") == earlier
+
+    lengths = "--write 1 --hold 0.5 --fade 1"
+    expect run_command("new out --matte --replace {lengths} --fps 4 --until 12") == CommandResult {
+      stdout: "frames: 10, at 4 a second\nmost visible: 0.108 s, with 1 wet pixel\n"
+        + "title: 4 writing, 2 held, 4 fading, from 0.100 s to 12.000 s\n",
+    }
+
+    frames = frames_in("out")
+    expect frames.size == 10 and frames[0] == gray_pixel(255) and frames[9] == gray_pixel(131)
+  })
+}
+
+test "a matte can be just the held moment, with the option before the script" with scenarios {
+  with_tool(() => {
+    write_file("new", short_line)
+    expect run_command("--matte new out --write 0 --hold 0.5 --fade 0") == CommandResult {
+      stdout: "frames: 12, at 24 a second\nmost visible: 2.000 s, with 746 wet pixels\n"
+        + "title: 0 writing, 12 held, 0 fading, from 2.000 s to 2.000 s\n",
+    }
+
+    best = read_file_bytes("out/best.ppm") else panic("no best picture")
+    expect frames_in("out") == List.filled(12, best)
+    expect best.strip_prefix("P6\n60 40\n255\n")?.count(level => level < 255) == 3 * 746
+  })
+}
+
+test "if nothing shows, a plain run's mattes are white, and a title is refused" with scenarios {
+  white = concat(["P6\n60 40\n255\n", List.filled(3 * 60 * 40, u8(255))])
+  with_tool(() => {
+    write_file("new", "size 60 40\nbrush 10\ndip 0\nstroke\n0.1 10 20 0\n0.4 50 20 0\n")
+    expect run_command("new out --matte --fps 2") == CommandResult {
+      stdout: "frames: 2, at 2 a second\nmost visible: 0.000 s, with 0 wet pixels\n",
+    }
+
+    result = run_command("new out --matte --hold 1 --replace")
+    expect result.exit_code == 1 and result.stdout == "" and result.stderr.contains("nothing shows")
+    expect frames_in("out") == [white, white] and read_file_bytes("out/best.ppm") == white
+  })
+}
+
+test "a matte that's refused says why, and doesn't make the folder" with scenarios {
+  (text, options, exit_code, words) = each(
+    ("size 60 40\nbrush 10\nstroke\n0.1 10 20 1\n0.4 50 20 1\n", "--matte", 1, "no dip"),
+    (short_line, "--matte --hold 0", 2, "--hold"),
+    (short_line, "--matte=yes", 2, "--matte"),
+  )
+
+  with_tool(() => {
+    write_file("new", text)
+    result = run_command("new out {options}")
+    expect result.exit_code == exit_code and result.stdout == "" and result.stderr.contains(words)
+    expect not io.exists("out")
+  })
+}
+
+test "--help shows --matte" with scenarios {
+  with_tool(() => {
+    expect run_command("--help").stdout.contains("  --matte          show the water alone")
+  })
+}
