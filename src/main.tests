@@ -654,3 +654,77 @@ test "--help shows --matte" with scenarios {
     expect run_command("--help").stdout.contains("  --matte          show the water alone")
   })
 }
+
+// A slow model of a matte, written from the ticket's words. The paving's pictures say what's wet.
+fn model_matte(stone: Stone, paved: [u8], dry: [u8]) -> List<u8> {
+  var file = copy "P6\n{stone.width} {stone.height}\n255\n".bytes
+  for spot in stone.spots {
+    var level: u8 = 255, water = spot.film + spot.soaked
+    is_wet = paved[file.size] < dry[file.size]
+    while is_wet and water >= 250 and level > 0 {
+      water -= 250
+      level -= 1
+    }
+
+    file.grow_by(3, level)
+  }
+
+  file
+}
+
+// Only the pictures differ from those of the same run on paving, and they're as the model says.
+fn check_matte(text: Str, options: Str) {
+  write_file("new", text)
+  result = run_command("new matte --matte {options}")
+  expect result == run_command("new paved {options}")
+  expect io.exists("matte") == io.exists("paved")
+  if result.exit_code != 0 { return }
+
+  expect io.list_names("matte") == io.list_names("paved")
+  expect read_file("matte/water.csv") == read_file("paved/water.csv")
+
+  var replay = Scene.new(script.parse(text))
+  dry = picture.ppm(replay.stone, :paving)
+  (mattes, paved) = (frames_in("matte"), frames_in("paved"))
+  for frame, row in amounts_in("paved") {
+    replay.advance_to(step_in(row.cut(',').0))
+    expect mattes[frame] == model_matte(replay.stone, paved[frame], dry)
+  }
+
+  replay = Scene.new(script.parse(text))
+  replay.advance_to(step_in(result.stdout.lines()[1].words().list()[2]))
+  best = read_file_bytes("paved/best.ppm") else panic("no best picture")
+  expect read_file_bytes("matte/best.ppm") == model_matte(replay.stone, best, dry)
+}
+
+fn step_in(seconds: Str) -> Int { nearest_step(seconds.to_float() else panic("no time")) }
+
+test "any plain run's mattes line up with its paving" (
+  marks: Marks,
+  fps: FrameRate,
+  until: Hundredths?,
+) with scenarios {
+  set_time_limit(120s)
+  with_tool(() => check_matte(marks.script(), "--fps {fps}{option("until", until)}"))
+}
+
+test "any title's mattes line up with its paving" (marks: Marks, request: Request) with scenarios {
+  set_time_limit(120s)
+
+  Request { fps, write, hold, fade, until } = request
+  lengths = option("write", write) + option("hold", hold) + option("fade", fade)
+  with_tool(() => check_matte(marks.script(), "--fps {fps}{lengths}{option("until", until)}"))
+}
+
+test "a matte ends pure white, though damp is left on the stone" with scenarios {
+  options = each("--fps 30", "--fps 4 --fade 1")
+  with_tool(() => {
+    check_matte(dash, options)
+    last_row = amounts_in("matte").pop() else panic("no rows")
+    var ending = Scene.new(script.parse(dash))
+    ending.advance_to(step_in(last_row.cut(',').0))
+    expect ending.stone.spots.any(spot => spot.water() >= 250)
+    expect frames_in("matte").last()
+      == concat(["P6\n48 24\n255\n", List.filled(3 * 48 * 24, u8(255))])
+  })
+}
