@@ -375,6 +375,9 @@ fn run(options: Options) {
       and plan.has(parts)
   }
 
+  // Every picture is a matte if she asked for that, and otherwise none is.
+  claim before save_picture(_, _, look) { (look is :matte) == options.matte }
+
   writing = read_script(options.script.path())
   last = options.last_step()
   planned = options.title_parts().map(parts => plan_title(writing, parts, options.fps, last))

@@ -133,3 +133,17 @@ fn matte_pixels(spots: [Spot]) -> List<u8> {
 }
 
 const water_per_level = 250
+
+// Wherever two pixels are, in one matte or in two, the one with more water is never lighter. So the
+// same water always has the same level.
+pub proof fn wetter_is_never_lighter(drier: [Spot], here: Size, wetter: [Spot], there: Size) {
+  require here < drier.size and there < wetter.size
+  require drier[here].water() <= wetter[there].water()
+  claim matte_pixels(drier)[3 * here] >= matte_pixels(wetter)[3 * there]
+}
+
+// A matte darkens her footage under all the writing that's counted, and nowhere else.
+pub proof fn matte_shows_what_counts(spots: [Spot], at: Size) {
+  require at < spots.size
+  claim (matte_pixels(spots)[3 * at] < 255) == spots[at].is_visibly_wet()
+}
