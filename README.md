@@ -15,6 +15,7 @@ names have four digits or more, so from frame 10,000 on they no longer sort by n
 | `--fps N` | Frames a second, from 1 to 120. At the usual 24, the example makes 1.4 GB in about 15 seconds |
 | `--until SECONDS` | Stop then, even if writing still shows |
 | `--write SECONDS`, `--hold SECONDS`, `--fade SECONDS` | Make a title, as below. Each is from 0 to 600 |
+| `--matte` | Show the water alone, dark on white, as below |
 | `--replace` | First remove an earlier run's files from the folder. Without it, such a folder is refused |
 
 `--replace` goes by a file's name alone, so it also removes a file of your own that's called
@@ -58,6 +59,22 @@ A title plays the script through once before it makes or touches the folder, so 
 takes a while to appear. It's refused with 2 if its hold comes to no frames, and with 1 if nothing
 shows. Either leaves the folder as it was.
 
+## Making a matte
+
+To get the water without the paving, so that you can multiply it over your own footage:
+
+    tmp/main examples/water-stone.txt tmp/matte --matte --write 3 --hold 2 --fade 5
+
+`--matte` works for a plain run or a title, and changes nothing but the colors in the frames and
+`best.ppm`. They line up frame for frame with the same run on paving, and a folder of them is an
+earlier run like any other. The water still runs into the joints, so it's darker where it lies in one.
+
+| A pixel's water, on the surface and in the pores | Its red, green and blue |
+|-|-|
+| Under 6,000 units, which isn't visibly wet | 255, pure white |
+| From 6,000 units | 255, less one for every whole 250 units. So 6,000 give 231, and 10,000 give 215 |
+| 63,750 units or more | 0, black |
+
 ## Writing a script
 
     size 400 200
@@ -100,7 +117,12 @@ These are proved for every script. They say nothing of a run that has stopped wi
   tested.
 - **What's counted is what you see.** Each picture that's saved is a whole PPM of the stone's size.
   A visibly wet pixel is darker than dry stone, and any other is exactly like dry stone. How much
-  darker is only tested.
+  darker it is on paving is only tested.
+- **A matte is the water alone.** Each pixel has just the level in the table above, so it depends on
+  that pixel's own water, and more water is never lighter. With `--matte` every picture is a matte,
+  and without it none is. All that's proved here of moments and frames holds either way. That the
+  summary, `water.csv` and the refusals are the same as on paving is only tested, and so is that the
+  paving's pictures are as they were before there were mattes.
 - **The writing dries away.** After the last dip and point, nothing is added, and the stone loses
   water at every step until it has none. Once no pixel shows, none shows again. A plain run's frames
   end with the first one that's so, or at `--until`. The proved limit on the wait is loose, at one
