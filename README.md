@@ -103,52 +103,57 @@ out:
 
 ## What's proved, and what's tested
 
-These are proved for every script. They say nothing of a run that has stopped with a panic.
+These are proved for every script. They say nothing of a run that has stopped with a panic. The
+water moves in steps of a 120th of a second, and each step is a moment.
 
 - **No water goes missing.** After every step, the water that was dipped equals what's in the
-  bristles, on the stone and in the air. A dip fills every bristle. Writing those amounts in
-  `water.csv` is only tested.
+  bristles, on the stone and in the air. A dip fills every bristle.
 - **A dry bristle leaves no mark,** even among wet ones. Only a bristle's touch adds water to the
   stone, each pixel gains just what the bristles over it lost, and no bristle gains any as it's
-  dragged. Which pixel a bristle is over, and that a wet one gives water and how much, are only tested.
+  dragged. Which pixel a bristle is over is only tested, and so is how much a wet one gives, if any.
 - **The chosen moment is the best.** No moment has more visibly wet pixels, even after the frames
   have ended, and every earlier one has fewer. With `--until`, that's among the moments until then.
-  `best.ppm` is drawn from that very moment, and the summary is made from it. Its wording is only
-  tested.
+  `best.ppm` is drawn from that very moment.
 - **What's counted is what you see.** Each picture that's saved is a whole PPM of the stone's size.
   A visibly wet pixel is darker than dry stone, and any other is exactly like dry stone. How much
   darker it is on paving is only tested.
-- **A matte is the water alone.** Each pixel has just the level in the table above, so it depends on
-  that pixel's own water, and more water is never lighter. With `--matte` every picture is a matte,
-  and without it none is. All that's proved here of moments and frames holds either way. That the
-  summary, `water.csv` and the refusals are the same as on paving is only tested, and so is that the
-  paving's pictures are as they were before there were mattes.
+- **A matte is the water alone.** Each pixel has just the level in the table under "Making a matte",
+  so it depends on that pixel's own water, and more water is never lighter. With `--matte` every
+  picture is a matte, and without it none is. The other rules here hold either way. That `--matte`
+  leaves the summary, `water.csv` and the refusals as they are is only tested.
 - **The writing dries away.** After the last dip and point, nothing is added, and the stone loses
-  water at every step until it has none. Once no pixel shows, none shows again. A plain run's frames
-  end with the first one that's so, or at `--until`. The proved limit on the wait is loose, at one
-  step for each unit of water, so how fast it really dries is only tested.
+  water at every step until it has none. Once no pixel shows then, none shows again. A plain run ends
+  with the first such frame, or at `--until`. The proof allows a loss of as little as one unit a
+  step, so how fast it dries is only tested.
 - **Each frame of a plain run shows its own time.** The frames are numbered without a gap, no two
-  have the same name, and the water in each depends on nothing but the script and that time. That a
-  second run saves the same bytes is only tested.
-- **A title has just its three parts' frames, and holds on the chosen moment.** Each frame is the
+  have the same name, and the water in each depends on nothing but the script and that time.
+- **A title has just its three parts' frames, and holds on the chosen moment.** Each frame shows the
   script's true moment for its place in its part, and time never runs backward. A fade ends on dry
   stone, or at `--until`. A part at its real speed has the fewest frames that cover its time.
-  Turning the seconds that you give into frames is only tested, and so is that a frame has the same
-  bytes as a plain run's.
-- **A title is refused for showing nothing just when that's so,** and before the folder is
-  made or touched. Refusing a wrong length is only tested.
+  Turning `--write`, `--hold` and `--fade` into each part's number of frames is only tested.
+- **A title is refused for showing nothing just when nothing shows,** or nothing by `--until`. That
+  happens before the folder is made or touched.
 - **A script that's accepted** has strokes of two points or more, on the stone and in order of time.
   That its numbers are read rightly, and that good lines are accepted, are only tested.
 - **A script that's refused leaves the folder alone.** The folder isn't made, locked, cleared or
   saved in until the script has been accepted. One whose lines are right is accepted just when it
-  has a stroke, and a dip earlier than its last point. The messages and exit codes are only tested.
+  has a stroke, and a dip earlier than its last point.
 - **Nothing is removed without `--replace`,** and then only what's in the folder under a name that
-  a run could save: a frame's, `best.ppm` or `water.csv`. That the script is spared is only
-  tested.
+  a run could save: a frame's, `best.ppm` or `water.csv`. That proof doesn't cover saving over a
+  file, so it's only tested that an earlier run's folder is refused, and that your script is spared.
 
-Also only tested: passing on the paths, `--fps` and `--until`, keeping two runs apart, where and
-when the brush moves and dips, the look of the paving, how streaks, stains and pools take shape, and
-that a dot is solid and fades with the strokes. The widest dots' fading takes minutes to test, so
-it's in `slow/widest-dots.sh`. The stone's short cuts are tested against a version that takes none.
+These are only tested too:
+
+- Everything that's printed or written in `water.csv`, including the chosen moment's time and count,
+  and the exit codes.
+- Refusing a wrong option, and passing on the paths, `--fps` and `--until`.
+- That the folder ends up with one run's files alone: `--replace` removes all of the earlier run's,
+  and two runs keep apart. They don't if you move or remove a folder while a run is saving in it.
+- That a moment's picture has the same bytes in every run, whether it's a title or a plain one.
+- Where and when the brush moves and dips, the look of the paving, and how streaks, stains and pools
+  take shape. The stone's short cuts are tested against a version that takes none.
+- That a dot is solid and fades with the strokes, at the usual `reach` and `bristles`. A very quick
+  tap can fall short, as REVIEWS.md shows. The widest dots' fading takes minutes to test, so it's in
+  `slow/widest-dots.sh`.
 
 Checked at run time: any overflow or index that the compiler couldn't rule out. It would stop the run.
