@@ -86,3 +86,55 @@ save in `out`, as `out/./` and `.` do. Whether or not `out` exists, it exits wit
 - Folders through a link, with odd names, or holding a pipe, a broken link or the script itself.
   A run after six that were killed, and a full standard output.
 - A matte title on the largest stone, with the widest brush across it: 105 s, in 4.4 GiB.
+
+## 2027-01-07, a second review, of 5f01600
+
+The code hasn't changed since the review above, so its four bugs are still open. I looked mostly at
+where the brush goes and what it leaves there, and found one more, seen in the built program.
+
+### Bug
+
+**5. A slip of one pixel or less, beside a long straight line, bends the line by 60 to 100 pixels.**
+Run `dip 0 / stroke / 0.1 50 269 1 / 0.2 50 270 1 / 1 900 270 1` with `--matte --fps 1 --until 2`,
+and look at `best.ppm`. The brush lands, settles by a pixel, and draws a level line.
+
+| The script | Wet rows at x = 300 |
+|-|-|
+| With 270 in place of 269 | 247 to 292 |
+| As it is | 311 to 353 |
+| With 269.999 in place of 269 | 311 to 353 |
+| With `1.1 900 269 1` added, as a slip at the lift | 345 to 386 |
+
+- Right: about the first row, for each. README.md promises only "a smooth curve through the points",
+  but every point here is within a pixel of y = 270, and nobody would want a thousandth of a pixel
+  to move a stroke by more than its whole width.
+- Near an edge, writing goes missing. With 509 and 510 in place of 269 and 270, the brush leaves the
+  stone, and nothing is drawn from x = 135 to 443. It exits with 0, and gives no warning.
+
+### For the owner to decide
+
+- **Should a press at the end of a light line make a blot, as a dot does?** README.md says that a
+  rest "makes a corner or a blot", but NOTES.md gives longer marks nothing extra. Take
+  `size 960 200 / brush 100 / dip 0 / stroke / 0.1 100 100 0.15 / 0.8 800 100 0.15 / 0.9 800 100 1 / 1 800 100 1`.
+  The press wets 77% of its middle, and half of the middle stays wet for 3.5 s. With just the last
+  two points, that's 100% and 18 s. So a dot that's joined to its letter is still faint.
+- **Should strokes that join end to end count as one mark?** Each short one takes a dot's water. A
+  line from x = 70 to 870, given as 80 strokes of 10 pixels, runs the usual brush dry at x = 449. As
+  one stroke, it's drawn to its end.
+- **Should travel with no pressure bend the next mark?** The points `0.2 50 270 0 / 1 900 270 1`
+  draw a level line. With `0.1 50 100 0` before them, it sags by 62 pixels.
+- **Should a dip during a dot double its water?** NOTES.md says that it does. A dot from 0.1 to 0.2 s
+  wets 2,525 pixels, with or without `dip 0.2`, but 3,752 with `dip 0.1999`.
+
+### Tried, and found right
+
+- 6,400 random dots of 0.1 s, with brushes of 10 to 130, all keep rule 9. They include dots that
+  slide in four directions, tremble, only press down or only lift, and dots on the stone's edge or
+  at 0 to 70 degrees. A dot grows with its pressure, at widths of 10, 40 and 500.
+- One line, given as 2 to a million points, wets the same number of pixels to within 2%. A million
+  points take 24 s, and 80,000 strokes and dips take 6 s. Hairlines, and a brush that rests for 30 s.
+- `--replace` over 216,000 frames, over frames that have hard links elsewhere, and with another
+  run's folder inside. Of four runs started at once in a new folder, just one saved, 40 times of 40.
+- A script that's replaced during a title, or isn't UTF-8. Paths with `..`, `/./` or bytes that
+  aren't UTF-8. Limits on file size and on open files. SIGINT, SIGTERM and SIGHUP stop a run at once.
+- The pictures have the same bytes on one core and on four.
