@@ -107,3 +107,74 @@ test "the brush lands once for each mark, and is told that mark's swath" {
 
   expect swaths == [65.0, 0.0, 0.0, 5.0]
 }
+
+// A move of 400 pixels down to a thousandth of one, in any direction.
+data Move { halvings: Int where 0 <= it <= 19, stretch: u8, degrees: u16 }
+
+fn Move.vector(self) -> Vec2<F64> {
+  length = (200.0 + 200.0 * F64(@stretch) / 255.0) / F64(1 << @halvings)
+  angle = F64(@degrees).to_radians()
+  vec2(angle.cos(), angle.sin()).scale(length)
+}
+
+// Makes the moves in one stroke, from the middle of the largest stone, in a second each.
+fn hand_making(moves: [Vec2<F64>]) -> Hand {
+  var at = vec2(4096.0, 4096.0), text = "size 8192 8192\nstroke\n0 4096 4096 1"
+  for index, move in moves {
+    at = at + move
+    text.add("\n{index + 1} {at.x} {at.y} 1")
+  }
+
+  hand_of(text)
+}
+
+// How far the brush strays from the straight way between the ends of a move.
+fn Hand.bend_in(self, move: Int) -> F64 {
+  from = place_of(@curves[move].from)
+  way = place_of(@curves[move].to) - from
+  var farthest = 0.0
+  for dab in dabs_in(@actions(F64(move), F64(move + 1))) {
+    offset = vec2(dab.x, dab.y) - from
+    nearest = way.scale((offset.dot(way) / way.dot(way)).clamp(0.0, 1.0))
+    farthest = max(farthest, (offset - nearest).length())
+  }
+
+  farthest
+}
+
+test "a move bends the one before or after it by no more than its own length" (
+  first: Move,
+  second: Move,
+) {
+  hand = hand_making([first.vector(), second.vector()])
+  expect hand.bend_in(0) <= second.vector().length()
+  expect hand.bend_in(1) <= first.vector().length()
+}
+
+test "slips at both ends bend a line no more than the larger goes sideways" (
+  landing: Move,
+  middle: Move,
+  lift: Move,
+) {
+  (before, way, after) = (landing.vector(), middle.vector(), lift.vector())
+  across = vec2(-way.y, way.x).scale(1.0 / way.length())
+  expect hand_making([before, way, after]).bend_in(1)
+    <= max(before.dot(across).abs(), after.dot(across).abs()) + 1e-6
+}
+
+test "the brush leaves a point in the direction that it came, however unlike the moves" (
+  first: Move,
+  second: Move,
+) {
+  hand = hand_making([first.vector(), second.vector()])
+  (inward, outward) = (hand.curves[0], hand.curves[1])
+
+  // Each is the way that the brush is going, for each pixel of its own move.
+  coming = (inward.place(1.0) - inward.place(0.9999)).scale(1e4 / first.vector().length())
+  going = (outward.place(0.0001) - outward.place(0.0)).scale(1e4 / second.vector().length())
+  expect (coming - going).length() < 0.01
+}
+
+test "travel with no pressure still shapes the curve" {
+  expect 62.0 < hand_of("stroke\n0 50 100 0\n1 50 270 0\n2 900 270 1").bend_in(1) < 64.0
+}
