@@ -29,6 +29,7 @@
 14. `--matte` changes nothing but the pictures' colors, so a matte lines up frame for frame with the
     same run on paving.
 15. In a matte, a pixel's level depends on its own water alone, and more water is never lighter.
+16. A slip of a pixel never bends a line by more than a pixel, even with a slip at each end.
 
 ## Other rules
 - A mistake in a line is reported before `no stroke` or `no dip`. Any other script runs, and may
@@ -58,6 +59,9 @@
 - A fade that comes to no frames is no fade, so that title ends on the chosen moment.
 - With `--until`, which is rounded to a 120th of a second, the choice is among the moments until then.
 - If no writing ever shows, a plain run's chosen moment is 0.
+- Two moves that meet have an equal say in the curve's direction there, unless one is more than
+  eight times as long. Then the shorter has less, the shorter it is. Travel with no pressure shapes
+  the curve like any other move.
 - A mark lasts from when the brush comes down until its stroke ends or reaches a point with no
   pressure. One that travels too little to wet the stone under the brush gets the rest of a dot's
   water as the brush presses down, however briefly. At full pressure that's a mark shorter than 0.85

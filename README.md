@@ -86,10 +86,13 @@ earlier run like any other. The water still runs into the joints, so it's darker
       0.9 360 110 0.1
 
 X and Y are pixels from the top left, and pressure is from 0 to 1. The brush follows a smooth curve
-through the points. Give a place twice to rest there, which makes a corner or a blot. A stroke
-that stays in one place, or nearly, is a dot, which is as dark as the strokes and fades with them.
-The brush starts dry, so dip it first. These settings come before the strokes, and each may be left
-out:
+through the points, with one limit: a move from point to point bends the move before or after it by
+no more than its own length. So a slip of a pixel never bends a line by more than a pixel. A curve
+near an edge can still leave the stone, and that part of it isn't drawn.
+
+Give a place twice to rest there, which makes a corner or a blot. A stroke that stays in one place,
+or nearly, is a dot, which is as dark as the strokes and fades with them. The brush starts dry, so
+dip it first. These settings come before the strokes, and each may be left out:
 
 | Setting | Range | Usually | |
 |-|-|-|-|
@@ -150,8 +153,9 @@ These are only tested too:
 - That the folder ends up with one run's files alone: `--replace` removes all of the earlier run's,
   and two runs keep apart. They don't if you move or remove a folder while a run is saving in it.
 - That a moment's picture has the same bytes in every run, whether it's a title or a plain one.
-- Where and when the brush moves and dips, the look of the paving, and how streaks, stains and pools
-  take shape. The stone's short cuts are tested against a version that takes none.
+- Where and when the brush moves and dips, including the limit on a bend.
+- The look of the paving, and how streaks, stains and pools take shape. The stone's short cuts are
+  tested against a version that takes none.
 - That a dot is solid and fades with the strokes, at the usual `reach` and `bristles`. A very quick
   tap can fall short, as REVIEWS.md shows. The widest dots' fading takes minutes to test, so it's in
   `slow/widest-dots.sh`.

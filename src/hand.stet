@@ -157,16 +157,26 @@ fn swath_from(points: [Point]) -> F64 {
   swath
 }
 
-// The average of the directions into a point and out of it.
+// A blend of the directions into a point and out of it. The curves on both sides share it, so they
+// join smoothly.
 fn heading(points: [Point], index: Int) -> Vec2<F64> {
   here = place_of(points[index])
-  before = place_of(points[max(index - 1, 0)])
-  after = place_of(points[min(index + 1, points.size - 1)])
-  match ((here - before).normalize(), (after - here).normalize()) {
-    (some(inward), some(outward)) => inward.mix(outward, 0.5)
+  way_in = here - place_of(points[max(index - 1, 0)])
+  way_out = place_of(points[min(index + 1, points.size - 1)]) - here
+  match (way_in.normalize(), way_out.normalize()) {
+    (some(inward), some(outward)) => inward.mix(outward, share(way_out.length(), way_in.length()))
     (some(only), none) | (none, some(only)) => only
     (none, none) => Vec2.zero()
   }
+}
+
+// A move's share of the heading where it meets another. That's half, unless one is over eight times
+// as long. A curve strays by up to a quarter of how far its tangents point sideways, so a share of
+// four times the ratio keeps the long move's bend within the short move's length.
+fn share(length: F64, other: F64) -> F64 {
+  if 8.0 * length < other { return 4.0 * length / other }
+  if 8.0 * other < length { return 1.0 - 4.0 * other / length }
+  0.5
 }
 
 fn place_of(point: Point) -> Vec2<F64> { vec2(point.x, point.y) }

@@ -739,14 +739,20 @@ fn wet_rows(matte: [u8], width: Int, height: Int, column: Int) -> (Int?, Int?) {
 test "a line is level, though the brush slips as it lands or lifts" with scenarios {
   set_time_limit(120s)
 
-  (y, landing, lift) = each((270, "269", ""), (270, "269.999", "1.1 900 269 1"), (510, "509", ""))
+  // With no slip, the line wets the rows from `first` to `last` at x = 300.
+  (y, landing, lift, first, last) = each(
+    (270, "269", "", 247, 292),
+    (270, "269.999", "1.1 900 269 1", 247, 292),
+    (510, "509", "", 490, 531),
+  )
+
   with_tool(() => {
     write_file("new", "dip 0\nstroke\n0.1 50 {landing} 1\n0.2 50 {y} 1\n1 900 {y} 1\n{lift}")
     expect run_command("new out --matte --fps 1 --until 2").exit_code == 0
     best = read_file_bytes("out/best.ppm") else panic("no best picture")
     expect wet_rows(best, 960, 540, 300) is (some(top), some(bottom))
-      and (top - (y - 23)).abs() <= 2
-      and (bottom - (y + 22)).abs() <= 2
+      and (top - first).abs() <= 1
+      and (bottom - last).abs() <= 1
   })
 }
 
