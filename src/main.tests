@@ -1,5 +1,6 @@
 // These tests run the real main on a simulated machine.
 import file_details
+import sim
 import server/scenarios { CommandResult, read_file, read_file_bytes, run_command, write_file }
 
 const dash = """
@@ -186,6 +187,46 @@ test "two runs at once leave what they would one after the other" with scenarios
     scenarios.check_concurrent("dash out --fps 2 --until 0.5 {first}", "blank out {second}", busy: [
       "another run",
     ])
+  })
+}
+
+fn files_in(folder: Path) -> List<(Text, List<u8>)> {
+  io.list_names(folder).map(name => (copy name, io.read("{folder}/{name}")))
+}
+
+test "whenever its folder is moved or removed, a run leaves the new one alone" with scenarios {
+  set_time_limit(120s)
+
+  options = each("--fps 2 --until 0.5", "--fps 1 --write 0 --fade 1")
+  is_moved = each(true, false)
+
+  // A run begins with its first file operation, so the folder is taken away before each later one.
+  operation = each(2..=60)
+  with_tool(() => {
+    _ = run_command("dash alone {options}")
+    _ = run_command("dash out --fps 4 --until 0.5")
+    _ = run_command("dash other --fps 8 --until 0.25")
+    others = files_in("other")
+    (result, taken) = sim.pause_at_file_operation(
+      operation,
+      1m,
+      () => run_command("dash out {options} --replace"),
+      _ => {
+        if is_moved { io.rename("out", "take1") } else { io.remove_tree("out") }
+        io.rename("other", "out")
+      },
+    )
+
+    // So no operation was left out.
+    if operation == 60 { expect taken is none }
+    if taken is none { return }
+
+    expect files_in("out") == others
+    if is_moved {
+      expect result.exit_code == 0 and files_in("take1") == files_in("alone")
+    } else {
+      expect result.exit_code == 3
+    }
   })
 }
 
