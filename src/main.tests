@@ -237,6 +237,27 @@ test "a disk that has no locks can still be saved on" with scenarios {
   })
 }
 
+test "a folder is the same folder, however it's spelled" with scenarios {
+  spelling = each("out/.", "out/./.", "out//.", "out/./", "./out/")
+  exists = each(false, true)
+  saved = CommandResult {
+    stdout: "frames: 8, at 1 a second\nmost visible: 2.000 s, with 746 wet pixels\n",
+  }
+
+  with_tool(() => {
+    write_file("new", short_line)
+    if exists { io.make_folders("out") }
+    expect run_command("new {spelling} --fps 1") == saved and frames_in("out").size == 8
+
+    refused = run_command("new out --fps 1")
+    expect refused.exit_code == 2 and refused.stdout == "" and refused.stderr.contains("--replace")
+    expect run_command("new {spelling} --fps 1") == refused
+
+    write_file("out/frame-0008.ppm", "from a longer run")
+    expect run_command("new {spelling} --fps 1 --replace") == saved and frames_in("out").size == 8
+  })
+}
+
 test "a folder that can't be made is reported" with scenarios {
   with_tool(() => {
     result = run_command("dash bad")
