@@ -30,6 +30,7 @@
     same run on paving.
 15. In a matte, a pixel's level depends on its own water alone, and more water is never lighter.
 16. A slip of a pixel never bends a line by more than a pixel, even with a slip at each end.
+17. A run never saves in, or removes from, a folder other than the one that it began in.
 
 ## Other rules
 - A mistake in a line is reported before `no stroke` or `no dip`. Any other script runs, and may
@@ -78,6 +79,8 @@
   keep the counts of water within 64 bits, and a run on the largest stone within about 4.5 GB of
   memory.
 - Slabs, grain and seeping have a fixed size in pixels, so a larger picture shows more pavement.
+- A run begins in the folder that has the name as it starts, even a title that saves nothing for a
+  while. If there's none, it begins in the one that it makes or finds when it's ready to save.
 - A run that fails to save, or is stopped, leaves the frames that it had saved. `water.csv` and
   `best.ppm` are saved last.
 - If the summary can't be printed, the run exits with 101, with all of its files saved.

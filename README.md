@@ -24,6 +24,9 @@ names have four digits or more, so from frame 10,000 on they no longer sort by n
 Even with `--replace`, a folder is refused while another run is saving in it, or if the script is in
 it under the name of a file that a run saves.
 
+If you move a run's folder, the run finishes there, and if you remove it, the run stops with 3. It
+never touches another folder that takes the name.
+
 It exits with 1 for a mistake in the script, with 2 for a wrong option, a script that can't be read
 or a folder that's refused, and with 3 if it can't save. A script with no stroke, or with no dip
 earlier than its last point, counts as a mistake. A script that's refused leaves the folder as it
@@ -55,7 +58,7 @@ the chosen moment, and `--fade 0` ends on it. With `--until`, only the moments u
 the title may end with writing still on the stone. In `water.csv`, each row has the seconds and the
 amounts of the moment that its frame shows.
 
-A title plays the script through once before it makes or touches the folder, so its first frame
+A title plays the script through once before it makes or changes the folder, so its first frame
 takes a while to appear. It's refused with 2 if its hold comes to no frames, and with 1 if nothing
 shows. Either leaves the folder as it was.
 
@@ -135,7 +138,7 @@ water moves in steps of a 120th of a second, and each step is a moment.
   stone, or at `--until`. A part at its real speed has the fewest frames that cover its time.
   Turning `--write`, `--hold` and `--fade` into each part's number of frames is only tested.
 - **A title is refused for showing nothing just when nothing shows,** or nothing by `--until`. That
-  happens before the folder is made or touched.
+  happens before the folder is made, locked or changed.
 - **A script that's accepted** has strokes of two points or more, on the stone and in order of time.
   That its numbers are read rightly, and that good lines are accepted, are only tested.
 - **A script that's refused leaves the folder alone.** The folder isn't made, locked, cleared or
@@ -144,6 +147,8 @@ water moves in steps of a 120th of a second, and each step is a moment.
 - **Nothing is removed without `--replace`,** and then only what's in the folder under a name that
   a run could save: a frame's, `best.ppm` or `water.csv`. That proof doesn't cover saving over a
   file, so it's only tested that an earlier run's folder is refused, and that your script is spared.
+- **A run keeps to one folder.** All that it saves or removes is in the one folder that it holds
+  open. That this is the folder that had the name as the run began is only tested.
 
 These are only tested too:
 
@@ -151,7 +156,7 @@ These are only tested too:
   and the exit codes.
 - Refusing a wrong option, and passing on the paths, `--fps` and `--until`.
 - That the folder ends up with one run's files alone: `--replace` removes all of the earlier run's,
-  and two runs keep apart. They don't if you move or remove a folder while a run is saving in it.
+  and two runs keep apart.
 - That a moment's picture has the same bytes in every run, whether it's a title or a plain one.
 - Where and when the brush moves and dips, including the limit on a bend.
 - The look of the paving, and how streaks, stains and pools take shape. The stone's short cuts are

@@ -207,26 +207,47 @@ test "whenever its folder is moved or removed, a run leaves the new one alone" w
     _ = run_command("dash out --fps 4 --until 0.5")
     _ = run_command("dash other --fps 8 --until 0.25")
     others = files_in("other")
-    (result, taken) = sim.pause_at_file_operation(
+    (result, saved_so_far) = sim.pause_at_file_operation(
       operation,
       1m,
       () => run_command("dash out {options} --replace"),
       _ => {
+        saved = files_in("out")
         if is_moved { io.rename("out", "take1") } else { io.remove_tree("out") }
         io.rename("other", "out")
+        saved
       },
     )
 
     // So no operation was left out.
-    if operation == 60 { expect taken is none }
-    if taken is none { return }
+    if operation == 60 { expect saved_so_far is none }
+    if saved_so_far is none { return }
 
     expect files_in("out") == others
     if is_moved {
       expect result.exit_code == 0 and files_in("take1") == files_in("alone")
     } else {
-      expect result.exit_code == 3
+      // A save's last operation comes after its file is in place.
+      expect result.exit_code == if saved_so_far == files_in("alone") { 0 } else { 3 }
     }
+  })
+}
+
+test "a run spares its script, even if that's saved again or moved with the folder" with scenarios {
+  is_moved = each(true, false)
+  operation = each(1..=15)
+  with_tool(() => {
+    write_file("out/water.csv", dash)
+    (result, change) = sim.pause_at_file_operation(
+      operation,
+      1m,
+      () => run_command("out/water.csv out --until 0 --replace"),
+      _ => if is_moved { io.rename("out", "take1") } else { io.save("out/water.csv", dash) },
+    )
+
+    if operation == 15 { expect change is none }
+    folder = if is_moved and change is not none { "take1" } else { "out" }
+    expect result.exit_code == 2 and read_file("{folder}/water.csv") == dash
   })
 }
 
