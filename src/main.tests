@@ -852,3 +852,13 @@ test "a slip doesn't take the brush off a narrow stone" with scenarios {
     }
   })
 }
+
+test "a tap within one step wets all of a small stone at once" with scenarios {
+  points = "0.492 10 10 0\n0.496 10 10 1\n0.5 10 10 0\n"
+  with_tool(() => {
+    write_file("new", "size 20 20\nbristles 20000\ndip 0\nstroke\n{points}")
+    expect run_command("new out --fps 2 --until 1") == CommandResult {
+      stdout: "frames: 3, at 2 a second\nmost visible: 0.500 s, with 400 wet pixels\n",
+    }
+  })
+}

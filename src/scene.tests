@@ -211,6 +211,19 @@ test "a narrow brush's dot lasts on glazed stone, where a stroke's water pools" 
     >= 2 * lifetime("{start}0 0 10 1\n0.5 30 10 1")
 }
 
+test "a quick tap leaves a whole dot's water, whenever it falls" {
+  start = each(483..=492)
+  points = "0.{start} 50 50 0\n0.{start + 4} 50 50 1\n0.{start + 8} 50 50 0"
+  scene = scene_at("size 100 100\ndip 0\nstroke\n{points}", 61)
+  expect scene.dipped - scene.brush.water() >= 200_000_000
+}
+
+test "a narrow brush's tap lasts on glazed stone" {
+  start = "size 40 20\nbrush 10\nporosity 5\nseed 3360\ndip 0\nstroke\n"
+  of_tap = lifetime("{start}0.45 20 10 0\n0.475 20 10 1\n0.5 20 10 0")
+  expect of_tap > 5 * 120 and 3 * of_tap >= 2 * lifetime("{start}0 0 10 1\n0.5 40 10 1")
+}
+
 // Half a second after a dot at brush 40, and any lines that come before it.
 fn after_dot(pressure: F64, before: Str = "dip 0") -> Scene {
   scene_at("size 80 80\n{before}\nstroke\n1 40 40 {pressure}\n1.1 40 40 {pressure}", 192)
