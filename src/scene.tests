@@ -150,7 +150,7 @@ fn Dot.ends(self, width: Int, height: Int) -> (Text, Text) {
   ("{x - across} {y - down}", "{x + across} {y + down}")
 }
 
-type Press = plain | quick | long | eased | after_hovering | dipped_late
+type Press = plain | quick | long | eased | tapped | after_hovering | dipped_late
 
 // The lines that follow `stroke`. Each way lifts the brush at 0.5 s.
 fn Press.lines(self, from: Str, to: Str) -> Text {
@@ -159,6 +159,7 @@ fn Press.lines(self, from: Str, to: Str) -> Text {
     :quick => "0.499 {from} 1\n0.5 {to} 1"
     :long => "0 {from} 1\n0.5 {to} 1"
     :eased => "0.2 {from} 0\n0.3 {from} 1\n0.4 {to} 1\n0.5 {to} 0"
+    :tapped => "0.492 {from} 0\n0.496 {from} 1\n0.5 {to} 0"
     :after_hovering => "0 0 0 0\n0.399 {from} 0\n0.4 {from} 1\n0.5 {to} 1"
     :dipped_late => "0.3 {from} 1\n0.4 {from} 1\n0.5 {to} 1"
   }
@@ -222,6 +223,57 @@ test "a narrow brush's tap lasts on glazed stone" {
   start = "size 40 20\nbrush 10\nporosity 5\nseed 3360\ndip 0\nstroke\n"
   of_tap = lifetime("{start}0.45 20 10 0\n0.475 20 10 1\n0.5 20 10 0")
   expect of_tap > 5 * 120 and 3 * of_tap >= 2 * lifetime("{start}0 0 10 1\n0.5 40 10 1")
+}
+
+// A 20th of a second, halved up to ten times.
+data Instant { halvings: Tenths }
+
+fn Instant.seconds(self) -> F64 { 0.05 / F64(1 << @halvings) }
+
+// A press that doesn't stay at its peak. With no rise it begins there, and with no fall it ends
+// there.
+data Tap { rise: Instant?, fall: Instant?, earliness: u8 }
+  where rise is not none or fall is not none
+
+// The lines that follow `stroke`. It lifts the brush at any time in the step before 0.5 s.
+fn Tap.lines(self, place: Str, low: F64, peak: F64) -> Text {
+  lift = 0.5 - F64(@earliness) / 256.0 / 120.0
+  top = lift - (@fall?.seconds() else 0.0)
+  (@rise.map(rise => "{top - rise.seconds()} {place} {low}\n") else "")
+    + "{top} {place} {peak}\n"
+    + (@fall.map(_ => "{lift} {place} {low}\n") else "")
+}
+
+fn water_given(text: Str) -> Int {
+  scene = scene_at(text, 61)
+  scene.dipped - scene.brush.water()
+}
+
+type PeakTenths = Int where 3 <= it <= 10
+
+test "every tap gives about the water of a steady press as hard" (
+  dot: SmallDot,
+  tap: Tap,
+  tenths: PeakTenths,
+) {
+  (start, peak) = (dot.settings(40, 40), F64(tenths) / 10.0)
+  tapped = water_given(start + tap.lines("20 20", each(0.0, 0.2), peak))
+  briefest = water_given("{start}0.4999 20 20 {peak}\n0.5 20 20 {peak}")
+  as_long = water_given(start + tap.lines("20 20", peak, peak))
+  expect 95 * briefest <= 100 * tapped <= 105 * as_long
+}
+
+test "every tap that reaches full pressure is solid, and fades along with a stroke" (
+  dot: SmallDot,
+  tap: Tap,
+) {
+  set_time_limit(120s)
+
+  (width, height) = (3 * dot.width, 2 * dot.width)
+  start = dot.settings(width, height)
+  text = start + tap.lines(dot.ends(width, height).0, 0.0, 1.0)
+  expect scene_at(text, 120).wet_percent(middle_of(script.parse(text))) >= 95
+  expect 3 * lifetime(text) >= 2 * lifetime(start + "0 0 {dot.width} 1\n0.5 {width} {dot.width} 1")
 }
 
 // Half a second after a dot at brush 40, and any lines that come before it.
