@@ -1,6 +1,11 @@
 # Notes
 
 ## Open questions
+- May a narrow brush's dot have more water on glazed stone? Rule 9 fails on about one such stone in
+  20,000, for a steady dot and a tap alike. With `size 39 26`, `brush 13`, `porosity 1` and
+  `seed 8156`, a stroke through the center lasts 8.1 s, so a dot there should last 5.4 s. A steady
+  dot of 0.1 s lasts 5.3 s, and a tap 5.1 s. More water would change the pictures of two-point
+  strokes at a steady pressure, which were to stay the same, so I gave a tap just a steady dot's.
 - Should a matte show damp that's too faint to count as wet? I took the ticket's "wet pixel" to mean
   a visibly wet one, so a pixel under 6,000 units is white, and the lightest gray is 231. Graying it
   from 250 units would soften the edges, but would break rules 4 and 13, and leave a ghost of the
@@ -18,9 +23,10 @@
 6. The same script always gives the same pictures.
 7. A run never removes my script, or a file whose name no run could have saved.
 8. Two runs never save in one folder at once, if its disk has locks.
-9. A dot from a full brush, 10 to 500 wide, is solid and fades along with my strokes, on any
-   porosity. Half a second after the lift, 95% of the pixels within a quarter of a width of its
-   center are visibly wet, and half of them stay so two thirds as long as under a stroke, or longer.
+9. A dot from a full brush, 10 to 500 wide with the usual `reach` and `bristles`, is solid and fades
+   along with my strokes, on any porosity. That includes any tap that reaches full pressure. Half a
+   second after the lift, 95% of the pixels within a quarter of a width of its center are visibly
+   wet, and half of them stay so two thirds as long as under a stroke, or longer.
 10. A script or a title that's refused leaves the folder exactly as it was, and doesn't make it.
 11. A title has exactly the frames that I asked for, and always holds on the chosen moment.
 12. Every frame is a true moment of my script, just as a plain run pictures it, and time never runs

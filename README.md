@@ -94,8 +94,9 @@ no more than its own length. So a slip of a pixel never bends a line by more tha
 near an edge can still leave the stone, and that part of it isn't drawn.
 
 Give a place twice to rest there, which makes a corner or a blot. A stroke that stays in one place,
-or nearly, is a dot, which is as dark as the strokes and fades with them. The brush starts dry, so
-dip it first. These settings come before the strokes, and each may be left out:
+or nearly, is a dot, however quickly it's tapped. At the usual `reach` and `bristles`, a dot is as
+dark as the strokes and fades with them. The brush starts dry, so dip it first. These settings come
+before the strokes, and each may be left out:
 
 | Setting | Range | Usually | |
 |-|-|-|-|
@@ -161,8 +162,8 @@ These are only tested too:
 - Where and when the brush moves and dips, including the limit on a bend.
 - The look of the paving, and how streaks, stains and pools take shape. The stone's short cuts are
   tested against a version that takes none.
-- That a dot is solid and fades with the strokes, at the usual `reach` and `bristles`. A very quick
-  tap can fall short, as REVIEWS.md shows. The widest dots' fading takes minutes to test, so it's in
-  `slow/widest-dots.sh`.
+- That a dot or a quick tap is solid and fades with the strokes, at the usual `reach` and
+  `bristles`. On a rare glazed stone a narrow one falls a little short, as NOTES.md shows. The widest
+  dots' fading takes minutes to test, so it's in `slow/widest-dots.sh`.
 
 Checked at run time: any overflow or index that the compiler couldn't rule out. It would stop the run.

@@ -129,10 +129,15 @@ pub fn Brush.land(edit self, swath: F64) {
 // A dot travels too little to wet the stone under the brush, so pressing down squeezes out the
 // rest. Returns the pixels of travel that would give as much, which for a longer mark is 0.
 fn Brush.squeeze(edit self, pressure: F64) -> F64 {
-  shortfall = @dot_swath * pressure * pressure - @swath - @squeezed
+  shortfall = @shortfall(pressure)
   if shortfall <= 0.0 { return 0.0 }
   @squeezed += shortfall
   shortfall / pressure
+}
+
+// The swath that this mark still lacks for a dot at that pressure. A longer mark's is 0 or less.
+pub fn Brush.shortfall(self, pressure: F64) -> F64 {
+  @dot_swath * pressure * pressure - @swath - @squeezed
 }
 
 // The pixels of travel that give enough water for a fully pressed dot. The brush covers 0.85 of its

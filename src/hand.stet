@@ -3,7 +3,8 @@ import vectors { Vec2, vec2 }
 import ./brush { Dab }
 import ./script { Point, Script, Time }
 
-pub type Action = dip | land(swath: F64) | drag(Dab)
+// A press is an instant when the pressure peaks. It matters only to a dot.
+pub type Action = dip | land(swath: F64) | press(Dab) | drag(Dab)
 
 // Both lists are in order of time.
 pub type Hand {
@@ -21,6 +22,8 @@ data Curve {
   leaving: Vec2<F64>,
   arriving: Vec2<F64>,
   swath: F64?,  // of the mark that begins here, if one does
+  leaves_peak: Bool,
+  reaches_peak: Bool,
 }
 
 pub fn Hand.new(script: Script) -> Hand {
@@ -95,6 +98,9 @@ fn Curve.add_drags(self, edit actions: List<Action>, first: F64, last: F64) {
   most_travel = 2.0 * (place_of(@to) - place_of(@from)).length() * (last - first)
   count = 1 + ((most_travel / longest_dab).to_int() else panic("a script's numbers are finite"))
   stride = (last - first) / F64(count)
+
+  // A drag has the pressure of its middle, so drags alone would miss the peak of a quick tap.
+  if @leaves_peak and first == 0.0 { actions.push(press_at(@from)) }
   for index in 0..count {
     begin = first + stride * F64(index)
     middle = begin + stride / 2.0
@@ -107,6 +113,12 @@ fn Curve.add_drags(self, edit actions: List<Action>, first: F64, last: F64) {
       seconds: stride * (@to.time - @from.time),
     }))
   }
+
+  if @reaches_peak and last == 1.0 { actions.push(press_at(@to)) }
+}
+
+fn press_at(point: Point) -> Action {
+  :press(Dab { x: point.x, y: point.y, pressure: point.pressure, travel: 0.0, seconds: 0.0 })
 }
 
 // 0 until the curve begins, and 1 once it has ended.
@@ -140,8 +152,15 @@ fn curves_through(points: [Point]) -> List<Curve> {
       } else {
         none
       },
+      leaves_peak: is_peak(points, index),
+      reaches_peak: is_peak(points, index + 1),
     }
   })
+}
+
+// She presses harder here than at the points on either side.
+fn is_peak(points: [Point], index: Int) -> Bool {
+  [index - 1, index + 1].all(side => points[index].pressure > (points.get(side)?.pressure else 0.0))
 }
 
 // The travel, weighted by pressure, until the stroke ends or a point with no pressure lifts the

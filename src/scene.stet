@@ -72,6 +72,7 @@ fn Scene.perform(edit self, action: Action) {
   match action {
     :dip => @dipped += @brush.dip()
     :land(swath) => @brush.land(swath)
+    :press(dab) => if @brush.shortfall(dab.pressure) > 0.0 { @brush.drag(edit @stone, dab) }
     :drag(dab) => @brush.drag(edit @stone, dab)
   }
 }

@@ -80,6 +80,7 @@ test "each step plays its own 120th of a second, and then spreads and dries" {
       match action {
         :dip => _ = brush.dip()
         :land(swath) => brush.land(swath)
+        :press(dab) => if brush.shortfall(dab.pressure) > 0.0 { brush.drag(edit stone, dab) }
         :drag(dab) => brush.drag(edit stone, dab)
       }
     }
@@ -329,7 +330,12 @@ test "a trembling or a long press adds only what oozes" {
 }
 
 test "a stroke that's longer than a dot takes only what it travels and oozes, even at a corner" {
-  rest = each("0.1 75 30 1", "2 75 30 1", "0.2 55 30 0.5\n0.4 55 30 1\n0.6 55 55 1")
+  rest = each(
+    "0.1 75 30 1",
+    "2 75 30 1",
+    "0.2 95 30 0.5\n0.3 95 30 1",
+    "0.2 55 30 0.5\n0.4 55 30 1\n0.6 55 55 1",
+  )
   writing = script.parse("size 100 60\ndip 0\nstroke\n0 25 30 1\n{rest}")
 
   // The second brush is never told that it has landed, so nothing is squeezed from it.

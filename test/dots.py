@@ -13,13 +13,15 @@ LIFT = 1  # the frame at which the brush is lifted
 
 
 # Draws a level line through the stone's center, and returns the share of the middle that's
-# visibly wet in each frame after the lift.
-def wet_shares(brush, porosity, length, seconds):
+# visibly wet in each frame after the lift. The line has a point for each of the pressures.
+def wet_shares(brush, porosity, length, seconds, pressures=(1, 1)):
     width, height = 3 * brush, brush // 2 + 4
     x, y, lift = width / 2, height / 2, LIFT / FPS
     with open("script.txt", "w") as script:
         script.write(f"size {width} {height}\nbrush {brush}\nporosity {porosity}\ndip 0\nstroke\n")
-        script.write(f"{lift - seconds} {x - length / 2} {y} 1\n{lift} {x + length / 2} {y} 1\n")
+        for index, pressure in enumerate(pressures):
+            to_go = 1 - index / (len(pressures) - 1)
+            script.write(f"{lift - seconds * to_go} {x + length * (0.5 - to_go)} {y} {pressure}\n")
 
     command = [os.environ["PROGRAM"], "script.txt", "out", "--fps", str(FPS)]
     subprocess.run(command, check=True, stdout=subprocess.DEVNULL)
@@ -47,8 +49,9 @@ def lifetime(shares):
 widths = [int(argument) for argument in sys.argv[1:]] or [40, 100]
 for brush, porosity in itertools.product(widths, [0, 50, 100]):
     stroke = wet_shares(brush, porosity, 3 * brush, 0.5)
-    for slide in [0, brush / 10]:
-        dot = wet_shares(brush, porosity, slide, 0.1)
-        case = f"brush {brush}, porosity {porosity}, sliding {slide}"
+    presses = [(0, 0.1, (1, 1)), (brush / 10, 0.1, (1, 1)), (0, 0.008, (0, 1, 0))]
+    for slide, seconds, pressures in presses:
+        dot = wet_shares(brush, porosity, slide, seconds, pressures)
+        case = f"brush {brush}, porosity {porosity}, sliding {slide}, pressures {pressures}"
         assert dot[0] >= 0.95, f"{case}: only {dot[0]:.0%} of the middle is wet"
         assert 3 * lifetime(dot) >= 2 * lifetime(stroke), f"{case}: the dot fades too soon"
