@@ -1,4 +1,5 @@
 // The water on the paving, in whole units, and how it soaks in, seeps, pools and dries.
+import cost
 import ./paving { Grain }
 
 // A pixel that holds this much water looks wet.
@@ -93,6 +94,9 @@ pub fn Stone.dry(edit self) -> Int {
   claim @is_no_wetter_than(old self)
   claim if old @wet_pixels == 0 { @wet_pixels == 0 }
 
+  // A wait on dry stone takes next to no work, however large the stone is.
+  claim if old @water == 0 { cost.steps() <= 10 }
+
   before = @water
   for run in 0..@is_run_damp.size {
     invariant @water < before or (@water == before and @is_dry_before(run * run_size))
@@ -162,6 +166,9 @@ pub fn Stone.spread(edit self) {
 
   // Damp that's too faint to see stays where it is, so it can't gather and show again.
   claim if old @wet_pixels == 0 { @spots == old @spots }
+
+  // A wait on dry stone takes next to no work, however large the stone is.
+  claim if old @water == 0 { cost.steps() <= 10 }
 
   // Water moves a little more readily with the sweep than against it, so the sweeps alternate.
   @spreads_backward = not @spreads_backward

@@ -151,6 +151,11 @@ test "they agree in every corner, where a stain is faint and where it's a puddle
   expect_plain_stone(11, 4, [(u8(corner), u16(each(900, 60_000)))], each(0, 5, 100))
 }
 
+test "they agree after a wait on dry stone, whether its steps are odd or even" {
+  wait = List.filled(each(1, 2), (u8(0), u16(0)))
+  expect_plain_stone(11, 4, wait + [(u8(16), u16(60_000))], 50)
+}
+
 test "pores never hold more than they can, however full their neighbors are" {
   tight = Grain { ..plain, pores: 2000 }
   var stone = Stone.new(2, 1, [Grain { ..plain, thirst: 60_000 }, tight])
