@@ -60,7 +60,8 @@ amounts of the moment that its frame shows.
 
 A title plays the script through once before it makes or changes the folder, so its first frame
 takes a while to appear. It's refused with 2 if its hold comes to no frames, and with 1 if nothing
-shows. Either leaves the folder as it was.
+shows. Either leaves the folder as it was. Waits on dry stone add next to nothing, so your times can
+start at any hour.
 
 ## Making a matte
 
@@ -140,6 +141,8 @@ water moves in steps of a 120th of a second, and each step is a moment.
   Turning `--write`, `--hold` and `--fade` into each part's number of frames is only tested.
 - **A title is refused for showing nothing just when nothing shows,** or nothing by `--until`. That
   happens before the folder is made, locked or changed.
+- **Dry stone takes next to no work.** Spreading and drying a stone with no water on it cost the same
+  small amount at any size. That the rest of a wait is quick is only tested.
 - **A script that's accepted** has strokes of two points or more, on the stone and in order of time.
   That its numbers are read rightly, and that good lines are accepted, are only tested.
 - **A script that's refused leaves the folder alone.** The folder isn't made, locked, cleared or

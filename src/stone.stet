@@ -97,6 +97,8 @@ pub fn Stone.dry(edit self) -> Int {
   // A wait on dry stone takes next to no work, however large the stone is.
   claim if old @water == 0 { cost.steps() <= 10 }
 
+  if @water == 0 { return 0 }
+
   before = @water
   for run in 0..@is_run_damp.size {
     invariant @water < before or (@water == before and @is_dry_before(run * run_size))
@@ -172,6 +174,8 @@ pub fn Stone.spread(edit self) {
 
   // Water moves a little more readily with the sweep than against it, so the sweeps alternate.
   @spreads_backward = not @spreads_backward
+  if @water == 0 { return }
+
   runs = @is_run_damp.size
   for index in 0..runs {
     run = if @spreads_backward { runs - 1 - index } else { index }
