@@ -141,8 +141,6 @@ water moves in steps of a 120th of a second, and each step is a moment.
   Turning `--write`, `--hold` and `--fade` into each part's number of frames is only tested.
 - **A title is refused for showing nothing just when nothing shows,** or nothing by `--until`. That
   happens before the folder is made, locked or changed.
-- **Dry stone takes next to no work.** Spreading and drying a stone with no water on it cost the same
-  small amount at any size. That the rest of a wait is quick is only tested.
 - **A script that's accepted** has strokes of two points or more, on the stone and in order of time.
   That its numbers are read rightly, and that good lines are accepted, are only tested.
 - **A script that's refused leaves the folder alone.** The folder isn't made, locked, cleared or
@@ -162,6 +160,7 @@ These are only tested too:
 - That the folder ends up with one run's files alone: `--replace` removes all of the earlier run's,
   and two runs keep apart.
 - That a moment's picture has the same bytes in every run, whether it's a title or a plain one.
+- That a wait on dry stone adds next to no time.
 - Where and when the brush moves and dips, including the limit on a bend.
 - The look of the paving, and how streaks, stains and pools take shape. The stone's short cuts are
   tested against a version that takes none.

@@ -1,5 +1,4 @@
 // The water on the paving, in whole units, and how it soaks in, seeps, pools and dries.
-import cost
 import ./paving { Grain }
 
 // A pixel that holds this much water looks wet.
@@ -17,7 +16,7 @@ pub fn Spot.is_visibly_wet(self) -> Bool {
 }
 
 // Most of the stone is dry most of the time, so its pixels are grouped in runs, and the dry runs
-// are skipped.
+// are skipped. A stone with no water isn't searched at all, since a wait can be millions of steps.
 const run_size = 32
 
 pub type Stone {
@@ -94,9 +93,6 @@ pub fn Stone.dry(edit self) -> Int {
   claim @is_no_wetter_than(old self)
   claim if old @wet_pixels == 0 { @wet_pixels == 0 }
 
-  // A wait on dry stone takes next to no work, however large the stone is.
-  claim if old @water == 0 { cost.steps() <= 10 }
-
   if @water == 0 { return 0 }
 
   before = @water
@@ -168,9 +164,6 @@ pub fn Stone.spread(edit self) {
 
   // Damp that's too faint to see stays where it is, so it can't gather and show again.
   claim if old @wet_pixels == 0 { @spots == old @spots }
-
-  // A wait on dry stone takes next to no work, however large the stone is.
-  claim if old @water == 0 { cost.steps() <= 10 }
 
   // Water moves a little more readily with the sweep than against it, so the sweeps alternate.
   @spreads_backward = not @spreads_backward

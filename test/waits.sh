@@ -24,3 +24,18 @@ frames: 6, at 2 a second
 most visible: 43203.067 s, with 30,810 wet pixels
 title: 2 writing, 2 held, 2 fading, from 0.100 s to 43220.575 s
 END
+
+# Takes the seconds at which each of two strokes begins, and those of a last dip.
+two_strokes() {
+  title_of "size 1920 1080\nwarmth 70\ndip $1\nstroke\n$1 100 200 1\n$1.5 200 200 1
+dip $2\nstroke\n$2 100 500 1\n$2.5 300 500 1\ndip $3\n"
+}
+
+# The longest wait is quick wherever it comes, and the chosen picture is as it is without the wait.
+ulimit -t 10
+two_strokes 0 20 21
+mv out/best.ppm prompt.ppm
+for times in '86370 86390 86400' '0 86390 86400' '0 20 86400'; do
+  two_strokes $times
+  cmp prompt.ppm out/best.ppm
+done
