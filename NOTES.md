@@ -6,10 +6,6 @@
   `seed 8156`, a stroke through the center lasts 8.1 s, so a dot there should last 5.4 s. A steady
   dot of 0.1 s lasts 5.3 s, and a tap 5.1 s. More water would change the pictures of two-point
   strokes at a steady pressure, which were to stay the same, so I gave a tap just a steady dot's.
-- Should a matte show damp that's too faint to count as wet? I took the ticket's "wet pixel" to mean
-  a visibly wet one, so a pixel under 6,000 units is white, and the lightest gray is 231. Graying it
-  from 250 units would soften the edges, but would break rules 4 and 13, and leave a ghost of the
-  writing in the last frame.
 
 ## Rules that must always hold
 1. No water goes missing, and none comes from nowhere. Every whole unit that I dipped is in the
@@ -73,7 +69,8 @@
   pressure. One that travels too little to wet the stone under the brush gets the rest of a dot's
   water as the brush presses down, however briefly. At full pressure that's a mark shorter than 0.85
   widths plus 12 pixels, or up to 29 pixels for a brush under 20 on glazed stone. For a brush under
-  10 it's two to three widths. Longer marks, their corners included, get nothing extra.
+  10 it's two to three widths. Longer marks get nothing extra, even at a corner or a closing press.
+  Strokes that join end to end are separate marks.
 - A dot takes as much from the brush as a stroke of that length, and again if the brush is dipped
   during it. Less pressure makes a smaller dot, and a tired brush a broken one.
 - A dip fills every bristle at once, even in the middle of a stroke. Dips may be listed in any order.

@@ -19,10 +19,12 @@ names have four digits or more, so from frame 10,000 on they no longer sort by n
 | `--replace` | First remove an earlier run's files from the folder. Without it, such a folder is refused |
 
 `--replace` goes by a file's name alone, so it also removes a file of your own that's called
-`best.ppm`, `water.csv` or, like a frame, `frame-2027.ppm`.
+`best.ppm`, `water.csv` or, like a frame, `frame-2027.ppm`. It removes the earlier run before it
+saves anything, so if the new run then fails or is stopped, you have neither whole.
 
 Even with `--replace`, a folder is refused while another run is saving in it, or if the script is in
-it under the name of a file that a run saves.
+it under the name of a file that a run saves. A script in the output folder that's a link to a file
+elsewhere is refused too, with 2.
 
 If you move a run's folder, the run finishes there, and if you remove it, the run stops with 3. It
 never touches another folder that takes the name.

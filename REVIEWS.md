@@ -138,3 +138,8 @@ and look at `best.ppm`. The brush lands, settles by a pixel, and draws a level l
 - A script that's replaced during a title, or isn't UTF-8. Paths with `..`, `/./` or bytes that
   aren't UTF-8. Limits on file size and on open files. SIGINT, SIGTERM and SIGHUP stop a run at once.
 - The pictures have the same bytes on one core and on four.
+
+## Since those reviews
+
+All five bugs are mended, and the owner has answered each question. README.md and NOTES.md have the
+answers.
