@@ -1,8 +1,8 @@
 # Notes
 
 ## Open questions
-- May a narrow brush's dot have more water on glazed stone? Rule 9 fails on about one such stone in
-  20,000, for a steady dot and a tap alike. With `size 39 26`, `brush 13`, `porosity 1` and
+- May a narrow brush's dot have more water on glazed stone? Rule 9 failed on one of 19,500 random
+  stones, for a steady dot and a tap alike. With `size 39 26`, `brush 13`, `porosity 1` and
   `seed 8156`, a stroke through the center lasts 8.1 s, so a dot there should last 5.4 s. A steady
   dot of 0.1 s lasts 5.3 s, and a tap 5.1 s. More water would change the pictures of two-point
   strokes at a steady pressure, which were to stay the same, so I gave a tap just a steady dot's.
