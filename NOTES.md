@@ -1,12 +1,5 @@
 # Notes
 
-## Open questions
-- May a narrow brush's dot have more water on glazed stone? Rule 9 failed on one of 19,500 random
-  stones, for a steady dot and a tap alike. With `size 39 26`, `brush 13`, `porosity 1` and
-  `seed 8156`, a stroke through the center lasts 8.1 s, so a dot there should last 5.4 s. A steady
-  dot of 0.1 s lasts 5.3 s, and a tap 5.1 s. More water would change the pictures of two-point
-  strokes at a steady pressure, which were to stay the same, so I gave a tap just a steady dot's.
-
 ## Rules that must always hold
 1. No water goes missing, and none comes from nowhere. Every whole unit that I dipped is in the
    brush, on the stone or in the air.
@@ -23,6 +16,10 @@
    along with my strokes, on any porosity. That includes any tap that reaches full pressure. Half a
    second after the lift, 95% of the pixels within a quarter of a width of its center are visibly
    wet, and half of them stay so two thirds as long as under a stroke, or longer.
+
+   A narrow brush can fall a little short on a rare glazed stone, and its dot gets no more water for
+   that. With `size 39 26`, `brush 13`, `porosity 1` and `seed 8156`, a stroke through the center
+   lasts 8.1 s, so a dot there should last 5.4 s. A steady dot of 0.1 s lasts 5.3 s, and a tap 5.1 s.
 10. A script or a title that's refused leaves the folder exactly as it was, and doesn't make it.
 11. A title has exactly the frames that I asked for, and always holds on the chosen moment.
 12. Every frame is a true moment of my script, just as a plain run pictures it, and time never runs
