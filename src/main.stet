@@ -1,16 +1,18 @@
 import cli
 import io { Folder }
-import system
 import ./brush
+import ./failure { Failure }
+import ./input { read_script }
 import ./ledger
 import ./moments { is_best, is_moment_of, is_within_drying_time, shows_only_so_long, wet_count }
+import ./options { Options }
 import ./picture { Look }
 import ./recording { Recording }
 import ./scene { FrameRate, Scene, nearest_step, seconds_at, steps_per_second }
 import ./script { Script }
 import ./stone { Stone }
 import ./timeline { Timeline }
-import ./title { Length, Parts, Title }
+import ./title { Parts, Title }
 
 // Only a bristle's touch puts water on the stone.
 claim never uses Stone.pour except [brush.touch]
@@ -41,69 +43,6 @@ claim before clear_folder(_, _, _, _) {
 
 claim before save_pictures(writing, _, _, _, _) { read_script returned _ and writing.can_write() }
 claim before save_title(writing, _, _, _, _) { read_script returned _ and writing.can_write() }
-
-// Pictures water writing on stone as it spreads, pools and dries away.
-data Options {
-  script: cli.File,     // the stone, the brush, the dips and the strokes
-  folder: cli.File,     // where to save the pictures
-  fps: FrameRate = 24,  // how many frames to save for each second
-  until: Seconds?,      // stop at this time, even if writing still shows
-  write: Length?,       // make a title, whose writing takes this long
-  hold: Length?,        // make a title, which rests this long on the most visible moment
-  fade: Length?,        // make a title, whose fading takes this long
-  matte: Bool,          // show the water alone, dark on white, without the paving
-  replace: Bool,        // first remove what an earlier run saved in FOLDER
-} where held_frames(hold, fps) >= 1, "--hold must come to one frame or more"
-
-Options is cli.Cli {
-  script as "SCRIPT",
-  folder as "FOLDER",
-  until as "--until SECONDS",
-  write as "--write SECONDS",
-  hold as "--hold SECONDS",
-  fade as "--fade SECONDS"
-}
-
-fn held_frames(hold: Length?, fps: FrameRate) -> Size {
-  hold.map(seconds => title.frames_in(seconds, fps)) else 1
-}
-
-fn Options.last_step(self) -> Size? { @until.map(time => nearest_step(time)) }
-
-fn Options.look(self) -> Look {
-  if @matte { :matte } else { :paving }
-}
-
-// Returns none for a plain run.
-fn Options.title_parts(self) -> Parts? {
-  if @write is none and @hold is none and @fade is none { return none }
-  Parts {
-    writing: @write.map(seconds => title.frames_in(seconds, @fps)),
-    held: held_frames(@hold, @fps),
-    fading: @fade.map(seconds => title.frames_in(seconds, @fps)),
-  }
-}
-
-type Seconds = F64 where 0.0 <= it <= F64(script.max_seconds), "must be from 0 to 86400"
-
-// Each case holds the message for the user.
-type Failure = bad_script(Text) | read_failed(Text) | write_failed(Text) | folder_refused(Text)
-
-fn read_script(path: Path) -> Script {
-  // A script whose lines are right is refused just when it can't write.
-  claim every script.parse(_) returned writing { succeeds == writing.can_write() }
-
-  text = io.read_text(path) catch e { fail Failure.read_failed("{e}") }
-  writing = script.parse(text) catch e { fail Failure.bad_script("line {e.line}: {e.message}") }
-  proof script.last_point_is_latest(writing)
-  last_point =
-    writing.strokes.last()?.last() else fail Failure.bad_script("the script has no stroke")
-  if not writing.dips.any(dip => dip < last_point.time) {
-    fail Failure.bad_script("the script has no dip before its last point, so the brush stays dry")
-  }
-
-  writing
-}
 
 fn plan_title(writing: Script, parts: Parts, fps: FrameRate, last: Size?) -> Title {
   claim if succeeds { result.timeline.fits(writing, last) and result.has(parts) }
@@ -422,20 +361,8 @@ fn run(options: Options) {
   Console.print(report)
 }
 
-fn report_error(exit_code: u8, message: Str) -> u8 {
-  io.report(exit_code, "water-writing: {system.unquoted_line(message)}")
-}
-
 fn main() -> u8 {
   options = cli.read<Options>("water-writing") catch e { return cli.report(e) }
-  run(options) catch failure {
-    return match failure {
-      :bad_script(message) => report_error(1, message)
-      :read_failed(message) => report_error(2, message)
-      :write_failed(message) => report_error(3, message)
-      :folder_refused(message) => report_error(2, message)
-    }
-  }
-
+  run(options) catch failure { return failure.report() }
   0
 }
