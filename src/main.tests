@@ -2,6 +2,9 @@
 import file_details
 import sim
 import server/scenarios { CommandResult, read_file, read_file_bytes, run_command, write_file }
+import ./picture
+import ./scene { FrameRate, Scene, nearest_step }
+import ./script
 
 const dash = """
   size 48 24
