@@ -3,21 +3,19 @@ import file_details
 import sim
 import server/scenarios { CommandResult, read_file, read_file_bytes, run_command, write_file }
 import ./picture
+import ./samples {
+  Hundredths, Marks, Request, dash, seconds_option, short_line, undipped_line, unseen_line,
+}
 import ./scene { FrameRate, Scene, nearest_step }
 import ./script
 
-const dash = """
-  size 48 24
-  warmth 70
-  brush 8
-  dip 0
-  stroke
-    0.1 8 12 0.5
-    0.5 40 12 1
-  """
-
 fn with_tool(scene: fn()) {
   scenarios.run(main, autostart: false, files: [("dash", dash), ("bad", "\nwarmth 900")], scene)
+}
+
+// A refusal prints no summary, and its message has those words.
+fn expect_refusal(result: CommandResult, exit_code: Int, words: Str) {
+  expect result.exit_code == exit_code and result.stdout == "" and result.stderr.contains(words)
 }
 
 fn frames_in(folder: Str) -> List<List<u8>> {
@@ -274,7 +272,7 @@ test "a folder is the same folder, however it's spelled" with scenarios {
     expect run_command("new {spelling} --fps 1") == saved and frames_in("out").size == 8
 
     refused = run_command("new out --fps 1")
-    expect refused.exit_code == 2 and refused.stdout == "" and refused.stderr.contains("--replace")
+    expect_refusal(refused, 2, "--replace")
     expect run_command("new {spelling} --fps 1") == refused
 
     write_file("out/frame-0008.ppm", "from a longer run")
@@ -321,30 +319,30 @@ test "a script with no dip is refused, and the earlier run is kept" with scenari
   with_tool(() => {
     _ = run_command("dash out --fps 4 --until 0.5")
     earlier = frames_in("out")
-    write_file("dry", "size 60 40\nbrush 10\nstroke\n0.1 10 20 1\n0.4 50 20 1\n")
+    write_file("dry", undipped_line)
     result = run_command("dry out --replace")
     expect frames_in("out") == earlier
-    expect result.exit_code == 1 and result.stdout == "" and result.stderr.contains("no dip")
+    expect_refusal(result, 1, "no dip")
   })
 }
 
-type Tick = Int where 0 <= it <= 6  // in tenths of a second, and few so that they often tie
+type FewTenths = Int where 0 <= it <= 6  // of a second, and few so that they often tie
 
 test "a script is refused, with nothing changed, just when no dip comes before its end" (
-  starts: List<Tick>,
-  dips: List<Tick>,
+  starts: List<FewTenths>,
+  dips: List<FewTenths>,
   is_pressed: Bool,
   has_earlier_run: Bool,
 ) with scenarios {
-  var text = "size 4 4\nbrush 2\n", ticks = starts.sorted()
-  ticks.dedup()
+  var text = "size 4 4\nbrush 2\n", times = starts.sorted()
+  times.dedup()
   pressure = if is_pressed { 1 } else { 0 }
-  for tick in ticks {
-    text.add("stroke\n0.{tick} 1 1 {pressure}\n0.{tick + 1} 3 3 {pressure}\n")
+  for time in times {
+    text.add("stroke\n0.{time} 1 1 {pressure}\n0.{time + 1} 3 3 {pressure}\n")
   }
 
-  for tick in dips { text.add("dip 0.{tick}\n") }
-  refusal = match ticks.last() {
+  for time in dips { text.add("dip 0.{time}\n") }
+  refusal = match times.last() {
     none => "no stroke"
     some(last) => if dips.all(dip => dip > last) { "no dip" } else { "" }
   }
@@ -358,7 +356,7 @@ test "a script is refused, with nothing changed, just when no dip comes before i
       expect result.exit_code == 0 and frames_in("out")[0].starts_with("P6\n4 4\n")
       expect changes_to_disk() > changes
     } else {
-      expect result.exit_code == 1 and result.stdout == "" and result.stderr.contains(refusal)
+      expect_refusal(result, 1, refusal)
       expect changes_to_disk() == changes and io.exists("out") == has_earlier_run
     }
   })
@@ -376,7 +374,7 @@ test "a script that can't write says why, unless a line is wrong" with scenarios
   (text, message) = each(
     ("", no_stroke),
     ("# title\rsize 60 40\rbrush 10\rdip 0\rstroke\r0.1 10 20 1\r0.4 50 20 1\r", no_stroke),
-    ("size 60 40\nbrush 10\nstroke\n0.1 10 20 1\n0.4 50 20 1\ndip 0.4\n", no_dip),
+    ("{undipped_line}dip 0.4\n", no_dip),
     ("size 60 40\nbrush 0\n", "line 2: the brush's width must be a whole number from 1 to 500"),
     ("stroke\n0 1 1 1", "line 1: a stroke needs two points; for a dot, give one place twice"),
   )
@@ -405,8 +403,6 @@ test "a script that could write is run, even if nothing shows" with scenarios {
       == CommandResult { stdout: "frames: 4, at 2 a second\n{nothing}" }
   })
 }
-
-const short_line = "size 60 40\nbrush 10\nwarmth 50\ndip 0\nstroke\n0.1 10 20 1\n0.4 50 20 1\n"
 
 const late_dip =
   "size 120 60\nbrush 20\nwarmth 50\ndip 2\nstroke\n3 20 30 1\n3.5 100 30 1\ndip 30\n"
@@ -467,14 +463,13 @@ test "a title goes from dry stone to the chosen picture, holds it and ends dry" 
 }
 
 test "a title that's refused says why, and leaves the folder alone" with scenarios {
-  unseen = "size 60 40\nbrush 10\ndip 0\nstroke\n0.1 10 20 0\n0.4 50 20 0\n"
   (text, options, exit_code, words) = each(
-    (unseen, "--hold 1", 1, "nothing shows"),
+    (unseen_line, "--hold 1", 1, "nothing shows"),
     (short_line, "--fade 1 --until 0.1", 1, "nothing shows"),
-    ("{unseen}0.3 1 1 0", "--hold 1", 1, "line 7"),
+    ("{unseen_line}0.3 1 1 0", "--hold 1", 1, "line 7"),
     ("stroke\n0 1 1 1\n1 9 9 1", "--hold 1", 1, "no dip"),
     (short_line, "--write 1 --hold 0.02", 2, "--hold"),
-    (unseen, "--hold 0", 2, "--hold"),
+    (unseen_line, "--hold 0", 2, "--hold"),
     ("brush 0", "--hold 0.49 --fps 1", 2, "--hold"),
     (short_line, "--hold 600.001", 2, "--hold"),
     (short_line, "--write -0.001", 2, "--write"),
@@ -489,7 +484,7 @@ test "a title that's refused says why, and leaves the folder alone" with scenari
     if has_earlier_run { _ = run_command("dash out --until 0") }
     changes = changes_to_disk()
     result = run_command("new out {options} --replace")
-    expect result.exit_code == exit_code and result.stdout == "" and result.stderr.contains(words)
+    expect_refusal(result, exit_code, words)
     expect changes_to_disk() == changes and io.exists("out") == has_earlier_run
   })
 }
@@ -499,7 +494,7 @@ test "a title replaces an earlier run only with --replace" with scenarios {
     _ = run_command("dash out --fps 8")
     earlier = frames_in("out")
     result = run_command("dash out --fade 1")
-    expect result.exit_code == 2 and result.stdout == "" and result.stderr.contains("--replace")
+    expect_refusal(result, 2, "--replace")
     expect frames_in("out") == earlier
     expect run_command("dash out --write 0 --fade 0 --replace").exit_code == 0
     expect frames_in("out").size == 1
@@ -542,16 +537,6 @@ fn model_frames(hundredths: Int?, ticks: Int, fps: Int) -> Int {
   frames
 }
 
-type Hundredths = Int where 0 <= it <= 300
-
-fn option(name: Str, hundredths: Int?) -> Text {
-  if hundredths is some(length) {
-    " --{name} {length / 100}.{(length % 100).zero_pad(2)}"
-  } else {
-    ""
-  }
-}
-
 // The table's rows, without their frames' numbers.
 fn amounts_in(folder: Str) -> List<Text> {
   text = read_file("{folder}/water.csv") else panic("no table")
@@ -563,35 +548,14 @@ fn amounts_in(folder: Str) -> List<Text> {
   rows
 }
 
-// The first mark may have dried before the second is written, and either may be larger or unseen.
-data Marks { first_pressure: Tick, second_pressure: Tick, second_start: Hundredths }
-
-fn Marks.script(self) -> Text {
-  (first, second) = (F64(@first_pressure) / 6.0, F64(@second_pressure) / 6.0)
-  start = 0.2 + F64(@second_start) / 100.0
-
-  // They can cover hundreds of pixels, since with fewer there would be no specks.
-  "size 60 24\nbrush 12\nwarmth 70\ndip 0\nstroke\n0.05 2 7 {first}\n0.2 58 7 {first}\n"
-    + "dip {start}\nstroke\n{start} 2 17 {second}\n{start + 0.1} 58 17 {second}\n"
-}
-
-data Request {
-  fps: FrameRate,
-  write: Hundredths? = none,
-  hold: Hundredths? = none,
-  fade: Hundredths? = none,
-  until: Hundredths? = none,
-} where write is not none or hold is not none or fade is not none
-
 // A title's pictures and rows are a plain run's, at the moments that the model gives.
 fn check_against_model(marks: Marks, request: Request) {
   Request { fps, write, hold, fade, until } = request
-  lengths = option("write", write) + option("hold", hold) + option("fade", fade)
   write_file("new", marks.script())
-  _ = run_command("new plain --fps 120{option("until", until)}")
+  _ = run_command("new plain --fps 120{seconds_option("until", until)}")
   (pictures, rows) = (frames_in("plain"), amounts_in("plain"))
   wet = rows.map(row => row.split(',').get(1)?.to_int() else panic("no count"))
-  result = run_command("new out --fps {fps}{lengths}{option("until", until)}")
+  result = run_command("new out {request.options()}")
   if model_frames(hold, 1, fps) == 0 {
     expect result.exit_code == 2 and not io.exists("out")
   } else if wet.max() == 0 {
@@ -658,7 +622,7 @@ test "a folder of mattes is an earlier run like any other" with scenarios {
     _ = run_command("new out --matte --fps 5 --until 12.8")
     earlier = frames_in("out")
     refused = run_command("new out --fps 5")
-    expect refused.exit_code == 2 and refused.stdout == "" and refused.stderr.contains("--replace")
+    expect_refusal(refused, 2, "--replace")
     expect frames_in("out") == earlier
 
     lengths = "--write 1 --hold 0.5 --fade 1"
@@ -689,20 +653,20 @@ test "a matte can be just the held moment, with the option before the script" wi
 test "if nothing shows, a plain run's mattes are white, and a title is refused" with scenarios {
   white = concat(["P6\n60 40\n255\n", List.filled(3 * 60 * 40, u8(255))])
   with_tool(() => {
-    write_file("new", "size 60 40\nbrush 10\ndip 0\nstroke\n0.1 10 20 0\n0.4 50 20 0\n")
+    write_file("new", unseen_line)
     expect run_command("new out --matte --fps 2") == CommandResult {
       stdout: "frames: 2, at 2 a second\nmost visible: 0.000 s, with 0 wet pixels\n",
     }
 
     result = run_command("new out --matte --hold 1 --replace")
-    expect result.exit_code == 1 and result.stdout == "" and result.stderr.contains("nothing shows")
+    expect_refusal(result, 1, "nothing shows")
     expect frames_in("out") == [white, white] and read_file_bytes("out/best.ppm") == white
   })
 }
 
 test "a matte that's refused says why, and doesn't make the folder" with scenarios {
   (text, options, exit_code, words) = each(
-    ("size 60 40\nbrush 10\nstroke\n0.1 10 20 1\n0.4 50 20 1\n", "--matte", 1, "no dip"),
+    (undipped_line, "--matte", 1, "no dip"),
     (short_line, "--matte --hold 0", 2, "--hold"),
     (short_line, "--matte=yes", 2, "--matte"),
   )
@@ -710,7 +674,7 @@ test "a matte that's refused says why, and doesn't make the folder" with scenari
   with_tool(() => {
     write_file("new", text)
     result = run_command("new out {options}")
-    expect result.exit_code == exit_code and result.stdout == "" and result.stderr.contains(words)
+    expect_refusal(result, exit_code, words)
     expect not io.exists("out")
   })
 }
@@ -771,15 +735,12 @@ test "any plain run's mattes line up with its paving" (
   until: Hundredths?,
 ) with scenarios {
   set_time_limit(120s)
-  with_tool(() => check_matte(marks.script(), "--fps {fps}{option("until", until)}"))
+  with_tool(() => check_matte(marks.script(), "--fps {fps}{seconds_option("until", until)}"))
 }
 
 test "any title's mattes line up with its paving" (marks: Marks, request: Request) with scenarios {
   set_time_limit(120s)
-
-  Request { fps, write, hold, fade, until } = request
-  lengths = option("write", write) + option("hold", hold) + option("fade", fade)
-  with_tool(() => check_matte(marks.script(), "--fps {fps}{lengths}{option("until", until)}"))
+  with_tool(() => check_matte(marks.script(), request.options()))
 }
 
 test "a matte ends pure white, though damp is left on the stone" with scenarios {
