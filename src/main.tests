@@ -1,6 +1,4 @@
 // These tests run the real main on a simulated machine.
-import file_details
-import sim
 import server/scenarios { CommandResult, read_file, read_file_bytes, run_command, write_file }
 import ./picture
 import ./samples {
@@ -9,16 +7,16 @@ import ./samples {
 import ./scene { FrameRate, Scene, nearest_step }
 import ./script
 
-fn with_tool(scene: fn()) {
+pub fn with_tool(scene: fn()) {
   scenarios.run(main, autostart: false, files: [("dash", dash), ("bad", "\nwarmth 900")], scene)
 }
 
 // A refusal prints no summary, and its message has those words.
-fn expect_refusal(result: CommandResult, exit_code: Int, words: Str) {
+pub fn expect_refusal(result: CommandResult, exit_code: Int, words: Str) {
   expect result.exit_code == exit_code and result.stdout == "" and result.stderr.contains(words)
 }
 
-fn frames_in(folder: Str) -> List<List<u8>> {
+pub fn frames_in(folder: Str) -> List<List<u8>> {
   var frames = List<List<u8>>()
   while read_file_bytes("{folder}/frame-{frames.size.zero_pad(4)}.ppm") is some(frame) {
     frames.push(frame)
@@ -103,202 +101,6 @@ test "--until stops the frames, and the choice is among the moments until then" 
   })
 }
 
-test "an option out of its range is refused" with scenarios {
-  option = each("--fps 0", "--fps 121", "--until -1", "--until nan", "--until 1e300")
-  with_tool(() => {
-    expect run_command("dash out {option}").exit_code == 2 and frames_in("out").is_empty()
-  })
-}
-
-test "an earlier run's files are kept, unless --replace is given" with scenarios {
-  with_tool(() => {
-    _ = run_command("dash out --fps 8")
-    earlier = frames_in("out")
-    expect run_command("dash out --fps 1") == CommandResult {
-      exit_code: 2,
-      stderr: "water-writing: the folder has an earlier run's files; add --replace to remove them\n",
-    }
-
-    expect run_command("bad out --replace").exit_code == 1
-    expect frames_in("out") == earlier
-
-    others = ["notes.txt", "frame-1.ppm", "frame-0001-kept.ppm", "frame-0001.png"]
-    for name in others { write_file("out/{name}", "mine") }
-    expect run_command("dash out --fps 8 --until 0.25 --replace").exit_code == 0
-    expect frames_in("out") == earlier[..3]
-    expect others.all(name => read_file("out/{name}") == "mine")
-  })
-}
-
-test "frames that are numbered as no run would number them are left alone" with scenarios {
-  with_tool(() => {
-    _ = run_command("dash out --until 0")
-    write_file("out/frame-00001.ppm", "mine")
-    expect run_command("dash out --until 0 --replace").exit_code == 0
-    expect read_file("out/frame-00001.ppm") == "mine"
-  })
-}
-
-test "a script that has the name of a file to be saved is kept" with scenarios {
-  option = each("", "--replace")
-  with_tool(() => {
-    _ = run_command("dash out --until 0")
-    write_file("out/water.csv", dash)
-    result = run_command("out/water.csv out --until 0 {option}")
-    expect read_file("out/water.csv") == dash and frames_in("out").size == 1
-    expect result == CommandResult {
-      exit_code: 2,
-      stderr: "water-writing: the script is the folder's water.csv, which a run would replace\n",
-    }
-  })
-}
-
-test "no run changes its script, whatever it's called and however it's reached" with scenarios {
-  name = each("best.ppm", "water.csv", "frame-0000.ppm", "frame-0900.ppm", "strokes.txt")
-  paths =
-    each("out/{name} out", "./out/{name} out/", "link out", "out/{name} door", "door/{name} out")
-  option = each("", "--replace")
-  with_tool(() => {
-    write_file("out/{name}", dash)
-    file_details.make_symlink_below(io.Folder.open_to_edit("."), "link", "out/{name}")
-    file_details.make_symlink("out", "door")
-    result = run_command("{paths} --until 0 {option}")
-    expect read_file("out/{name}") == dash
-    expect result.exit_code == if name == "strokes.txt" { 0 } else { 2 }
-  })
-}
-
-test "--replace removes a link in the folder, and not what it leads to" with scenarios {
-  with_tool(() => {
-    write_file("out/notes.txt", "mine")
-    file_details.make_symlink(each("../dash", "../bad", "../missing"), "out/best.ppm")
-    expect run_command("dash out --until 0 --replace").exit_code == 0
-    expect read_file_bytes("out/best.ppm") == frames_in("out")[0]
-    expect read_file("dash") == dash and read_file("bad") == "\nwarmth 900"
-  })
-}
-
-test "two runs at once leave what they would one after the other" with scenarios {
-  first = each("", "--replace")
-  second = each("", "--replace")
-  has_earlier_run = each(false, true)
-  with_tool(() => {
-    write_file("blank", "size 2 2\ndip 0\nstroke\n0 1 1 0\n0.001 1 1 0")
-    if has_earlier_run { _ = run_command("dash out --fps 4 --until 0.5") }
-    scenarios.check_concurrent("dash out --fps 2 --until 0.5 {first}", "blank out {second}", busy: [
-      "another run",
-    ])
-  })
-}
-
-fn files_in(folder: Path) -> List<(Text, List<u8>)> {
-  io.list_names(folder).map(name => (copy name, io.read("{folder}/{name}")))
-}
-
-test "whenever its folder is moved or removed, a run leaves the new one alone" with scenarios {
-  set_time_limit(120s)
-
-  options = each("--fps 2 --until 0.5", "--fps 1 --write 0 --fade 1")
-  is_moved = each(true, false)
-
-  // A run begins with its first file operation, so the folder is taken away before each later one.
-  operation = each(2..=60)
-  with_tool(() => {
-    _ = run_command("dash alone {options}")
-    _ = run_command("dash out --fps 4 --until 0.5")
-    _ = run_command("dash other --fps 8 --until 0.25")
-    others = files_in("other")
-    (result, saved_so_far) = sim.pause_at_file_operation(
-      operation,
-      1m,
-      () => run_command("dash out {options} --replace"),
-      _ => {
-        saved = files_in("out")
-        if is_moved { io.rename("out", "take1") } else { io.remove_tree("out") }
-        io.rename("other", "out")
-        saved
-      },
-    )
-
-    // So no operation was left out.
-    if operation == 60 { expect saved_so_far is none }
-    if saved_so_far is none { return }
-
-    expect files_in("out") == others
-    if is_moved {
-      expect result.exit_code == 0 and files_in("take1") == files_in("alone")
-    } else {
-      // A save's last operation comes after its file is in place.
-      expect result.exit_code == if saved_so_far == files_in("alone") { 0 } else { 3 }
-    }
-  })
-}
-
-test "a run spares its script, even if that's saved again or moved with the folder" with scenarios {
-  is_moved = each(true, false)
-  operation = each(1..=15)
-  with_tool(() => {
-    write_file("out/water.csv", dash)
-    (result, change) = sim.pause_at_file_operation(
-      operation,
-      1m,
-      () => run_command("out/water.csv out --until 0 --replace"),
-      _ => if is_moved { io.rename("out", "take1") } else { io.save("out/water.csv", dash) },
-    )
-
-    if operation == 15 { expect change is none }
-    folder = if is_moved and change is not none { "take1" } else { "out" }
-    expect result.exit_code == 2 and read_file("{folder}/water.csv") == dash
-  })
-}
-
-test "a disk that has no locks can still be saved on" with scenarios {
-  with_tool(() => {
-    scenarios.main_host().edit_disk(disk => { disk.has_flock = false })
-    expect run_command("dash out --until 0").exit_code == 0 and frames_in("out").size == 1
-  })
-}
-
-test "a folder is the same folder, however it's spelled" with scenarios {
-  spelling = each("out/.", "out/./.", "out//.", "out/./", "./out/")
-  exists = each(false, true)
-  saved = CommandResult {
-    stdout: "frames: 8, at 1 a second\nmost visible: 2.000 s, with 746 wet pixels\n",
-  }
-
-  with_tool(() => {
-    write_file("new", short_line)
-    if exists { io.make_folders("out") }
-    expect run_command("new {spelling} --fps 1") == saved and frames_in("out").size == 8
-
-    refused = run_command("new out --fps 1")
-    expect_refusal(refused, 2, "--replace")
-    expect run_command("new {spelling} --fps 1") == refused
-
-    write_file("out/frame-0008.ppm", "from a longer run")
-    expect run_command("new {spelling} --fps 1 --replace") == saved and frames_in("out").size == 8
-  })
-}
-
-test "a folder that can't be made is reported" with scenarios {
-  with_tool(() => {
-    result = run_command("dash bad")
-    expect result.exit_code == 3 and result.stderr.starts_with("water-writing: \"bad\": ")
-  })
-}
-
-test "a script that's wrong or missing is reported" with scenarios {
-  with_tool(() => {
-    expect run_command("bad out") == CommandResult {
-      exit_code: 1,
-      stderr: "water-writing: line 2: warmth must be a whole number from 0 to 70\n",
-    }
-
-    expect run_command("x out")
-      == CommandResult { exit_code: 2, stderr: "water-writing: \"x\": no such file or folder\n" }
-  })
-}
-
 test "of moments that tie, the first is pictured, even between frames" with scenarios {
   with_tool(() => {
     // The whole stone is soon wet, and then it only gets darker.
@@ -315,93 +117,10 @@ test "of moments that tie, the first is pictured, even between frames" with scen
   })
 }
 
-test "a script with no dip is refused, and the earlier run is kept" with scenarios {
-  with_tool(() => {
-    _ = run_command("dash out --fps 4 --until 0.5")
-    earlier = frames_in("out")
-    write_file("dry", undipped_line)
-    result = run_command("dry out --replace")
-    expect frames_in("out") == earlier
-    expect_refusal(result, 1, "no dip")
-  })
-}
-
-type FewTenths = Int where 0 <= it <= 6  // of a second, and few so that they often tie
-
-test "a script is refused, with nothing changed, just when no dip comes before its end" (
-  starts: List<FewTenths>,
-  dips: List<FewTenths>,
-  is_pressed: Bool,
-  has_earlier_run: Bool,
-) with scenarios {
-  var text = "size 4 4\nbrush 2\n", times = starts.sorted()
-  times.dedup()
-  pressure = if is_pressed { 1 } else { 0 }
-  for time in times {
-    text.add("stroke\n0.{time} 1 1 {pressure}\n0.{time + 1} 3 3 {pressure}\n")
-  }
-
-  for time in dips { text.add("dip 0.{time}\n") }
-  refusal = match times.last() {
-    none => "no stroke"
-    some(last) => if dips.all(dip => dip > last) { "no dip" } else { "" }
-  }
-
-  with_tool(() => {
-    write_file("new", text)
-    if has_earlier_run { _ = run_command("dash out --until 0") }
-    changes = changes_to_disk()
-    result = run_command("new out --until 0 --replace")
-    if refusal == "" {
-      expect result.exit_code == 0 and frames_in("out")[0].starts_with("P6\n4 4\n")
-      expect changes_to_disk() > changes
-    } else {
-      expect_refusal(result, 1, refusal)
-      expect changes_to_disk() == changes and io.exists("out") == has_earlier_run
-    }
-  })
-}
-
-fn changes_to_disk() -> Int {
+pub fn changes_to_disk() -> Int {
   var count = 0
   scenarios.main_host().edit_disk(disk => { count = disk.changes_tried })
   count
-}
-
-test "a script that can't write says why, unless a line is wrong" with scenarios {
-  no_stroke = "the script has no stroke"
-  no_dip = "the script has no dip before its last point, so the brush stays dry"
-  (text, message) = each(
-    ("", no_stroke),
-    ("# title\rsize 60 40\rbrush 10\rdip 0\rstroke\r0.1 10 20 1\r0.4 50 20 1\r", no_stroke),
-    ("{undipped_line}dip 0.4\n", no_dip),
-    ("size 60 40\nbrush 0\n", "line 2: the brush's width must be a whole number from 1 to 500"),
-    ("stroke\n0 1 1 1", "line 1: a stroke needs two points; for a dot, give one place twice"),
-  )
-
-  with_tool(() => {
-    write_file("new", text)
-    expect run_command("new out")
-      == CommandResult { exit_code: 1, stderr: "water-writing: {message}\n" }
-    expect not io.exists("out")
-  })
-}
-
-test "a script that could write is run, even if nothing shows" with scenarios {
-  nothing = "most visible: 0.000 s, with 0 wet pixels\n"
-  with_tool(() => {
-    write_file(
-      "late",
-      "size 60 40\nbrush 10\nstroke\n0.1 30 20 1\n0.2 30 20 1\n"
-        + "stroke\n0.3 10 20 1\n0.6 50 20 1\ndip 0.599\n",
-    )
-    expect run_command("late early --fps 10 --until 0.5")
-      == CommandResult { stdout: "frames: 6, at 10 a second\n{nothing}" }
-
-    write_file("light", "size 300 300\nbrush 100\ndip 0\nstroke\n1.0 150 150 0\n1.1 150 150 0\n")
-    expect run_command("light out --fps 2")
-      == CommandResult { stdout: "frames: 4, at 2 a second\n{nothing}" }
-  })
 }
 
 const late_dip =
@@ -489,18 +208,6 @@ test "a title that's refused says why, and leaves the folder alone" with scenari
   })
 }
 
-test "a title replaces an earlier run only with --replace" with scenarios {
-  with_tool(() => {
-    _ = run_command("dash out --fps 8")
-    earlier = frames_in("out")
-    result = run_command("dash out --fade 1")
-    expect_refusal(result, 2, "--replace")
-    expect frames_in("out") == earlier
-    expect run_command("dash out --write 0 --fade 0 --replace").exit_code == 0
-    expect frames_in("out").size == 1
-  })
-}
-
 // A slow model of a title, written from the ticket's words. `wet` has the visibly wet pixels of
 // each moment that counts, and the lengths are in hundredths of a second. Returns each frame's
 // moment.
@@ -538,7 +245,7 @@ fn model_frames(hundredths: Int?, ticks: Int, fps: Int) -> Int {
 }
 
 // The table's rows, without their frames' numbers.
-fn amounts_in(folder: Str) -> List<Text> {
+pub fn amounts_in(folder: Str) -> List<Text> {
   text = read_file("{folder}/water.csv") else panic("no table")
   var rows = List<Text>()
   for frame, line in text.lines()[1..] {
@@ -585,15 +292,6 @@ test "a title with specks, and a wait before a later stroke, is as the model say
   )
 
   with_tool(() => check_against_model(marks, request))
-}
-
-test "a title and another run at once leave what they would one after the other" with scenarios {
-  other = each("--fps 2 --until 0.5", "--fps 1 --write 0 --fade 0")
-  with_tool(() => {
-    scenarios.check_concurrent("dash out --fps 1 --fade 1 --replace", "dash out {other}", busy: [
-      "another run",
-    ])
-  })
 }
 
 const one_pixel = "size 1 1\nbrush 1\nwarmth 70\ndip 0\nstroke\n0.1 0.5 0.5 1\n0.3 0.5 0.5 1\n"
@@ -676,12 +374,6 @@ test "a matte that's refused says why, and doesn't make the folder" with scenari
     result = run_command("new out {options}")
     expect_refusal(result, exit_code, words)
     expect not io.exists("out")
-  })
-}
-
-test "--help shows --matte" with scenarios {
-  with_tool(() => {
-    expect run_command("--help").stdout.contains("  --matte          show the water alone")
   })
 }
 
