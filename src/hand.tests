@@ -1,3 +1,6 @@
+import server/scenarios { CommandResult, read_file_bytes, run_command, write_file }
+import ./main { with_tool }
+
 fn hand_of(text: Str) -> Hand { Hand.new(script.parse(text)) }
 
 fn dabs_in(actions: [Action]) -> List<Dab> {
@@ -177,4 +180,45 @@ test "the brush leaves a point in the direction that it came, however unlike the
 
 test "travel with no pressure still shapes the curve" {
   expect 62.0 < hand_of("stroke\n0 50 100 0\n1 50 270 0\n2 900 270 1").bend_in(1) < 64.0
+}
+
+// The first and last rows that are darker than white in one column of a matte.
+fn wet_rows(matte: [u8], width: Int, height: Int, column: Int) -> (Int?, Int?) {
+  pixels = matte.last_items(3 * width * height)
+  reds = List.filled_by(height, row => pixels[3 * (row * width + column)])
+  (reds.find_where(red => red < 255), reds.find_last_where(red => red < 255))
+}
+
+test "a line is level, though the brush slips as it lands or lifts" with scenarios {
+  set_time_limit(120s)
+
+  // With no slip, the line wets the rows from `first` to `last` at x = 300.
+  (y, landing, lift, first, last) = each(
+    (270, "269", "", 247, 292),
+    (270, "269.999", "1.1 900 269 1", 247, 292),
+    (510, "509", "", 490, 531),
+  )
+
+  with_tool(() => {
+    write_file("new", "dip 0\nstroke\n0.1 50 {landing} 1\n0.2 50 {y} 1\n1 900 {y} 1\n{lift}")
+    expect run_command("new out --matte --fps 1 --until 2").exit_code == 0
+    best = read_file_bytes("out/best.ppm") else panic("no best picture")
+    expect wet_rows(best, 960, 540, 300) is (some(top), some(bottom))
+      and (top - first).abs() <= 1
+      and (bottom - last).abs() <= 1
+  })
+}
+
+test "a slip doesn't take the brush off a narrow stone" with scenarios {
+  points = each(
+    "0.101 0 1 1\n0.102 0 2 1\n0.107 900 2 1\n0.108 900 1 1\n",
+    "0.101 0 2 1\n0.107 900 2 1\n0.108 900 1.999 1\n",
+  )
+
+  with_tool(() => {
+    write_file("new", "size 900 3\nreach 100000\ndip 0\nstroke\n{points}")
+    expect run_command("new out --fps 2 --until 1") == CommandResult {
+      stdout: "frames: 3, at 2 a second\nmost visible: 0.108 s, with 2,700 wet pixels\n",
+    }
+  })
 }

@@ -1,3 +1,6 @@
+import server/scenarios { CommandResult, run_command, write_file }
+import ./main { with_tool }
+
 const stroke = "size 60 40\nbrush 10\nstroke\n0.1 10 20 1\n0.4 50 20 1\n"
 
 fn scene_at(text: Str, step: Int) -> Scene {
@@ -351,4 +354,14 @@ test "a stroke that's longer than a dot takes only what it travels and oozes, ev
   }
 
   expect scene.brush.loads == brush.loads
+}
+
+test "a tap within one step wets all of a small stone at once" with scenarios {
+  points = "0.492 10 10 0\n0.496 10 10 1\n0.5 10 10 0\n"
+  with_tool(() => {
+    write_file("new", "size 20 20\nbristles 20000\ndip 0\nstroke\n{points}")
+    expect run_command("new out --fps 2 --until 1") == CommandResult {
+      stdout: "frames: 3, at 2 a second\nmost visible: 0.500 s, with 400 wet pixels\n",
+    }
+  })
 }
