@@ -19,11 +19,8 @@ data Bristle {
 pub type Brush {
   radius: F64,
   flow: F64,  // the units that a full bristle gives for each pixel that it travels
-  dot_swath: F64,
   bristles: List<Bristle>,
   pub readonly loads: List<Size>,  // the water in each bristle
-  swath: F64 = F64.infinity(),     // of the mark that it's making
-  squeezed: F64 = 0.0,             // how much swath that mark has been given by squeezing
 }
   claim @loads.size == @bristles.size
   claim every index, load in @loads { load <= @bristles[index].capacity }
@@ -49,7 +46,6 @@ pub fn Brush.new(script: Script) -> Brush {
   Brush {
     radius: F64(width) / 2.0,
     flow,
-    dot_swath: dot_swath(script),
     bristles: bind_bristles(count, capacity, script.seed),
     loads: List.filled(count, 0),
   }
@@ -113,43 +109,12 @@ pub fn Brush.dip(edit self) -> Int {
 
   before = @water()
   @loads = @bristles.map(bristle => bristle.capacity)
-  @squeezed = 0.0
   @water() - before
 }
 
-// Begins a mark, which lasts until the brush is lifted. Its swath is how far it will travel, with
-// each pixel weighted by the pressure, so it says how much stone the travel will wet.
-pub fn Brush.land(edit self, swath: F64) {
-  claim @loads == old @loads
-
-  @swath = swath
-  @squeezed = 0.0
-}
-
-// A dot travels too little to wet the stone under the brush, so pressing down squeezes out the
-// rest. Returns the pixels of travel that would give as much, which for a longer mark is 0.
-fn Brush.squeeze(edit self, pressure: F64) -> F64 {
-  shortfall = @shortfall(pressure)
-  if shortfall <= 0.0 { return 0.0 }
-  @squeezed += shortfall
-  shortfall / pressure
-}
-
-// The swath that this mark still lacks for a dot at that pressure. A longer mark's is 0 or less.
-pub fn Brush.shortfall(self, pressure: F64) -> F64 {
-  @dot_swath * pressure * pressure - @swath - @squeezed
-}
-
-// The pixels of travel that give enough water for a fully pressed dot. The brush covers 0.85 of its
-// width squared, and the rest is for what runs off on every side. On glazed stone a stroke's water
-// gathers in pools, and a small dot needs still more to last as long as they do.
-fn dot_swath(script: Script) -> F64 {
-  width = F64(script.brush_width)
-  rim = min(width, 10.0)
-  max(0.85 * width + 1.2 * rim, (2.9 - F64(script.porosity) / 50.0) * rim)
-}
-
-pub fn Brush.drag(edit self, edit stone: Stone, dab: Dab) {
+// Each bristle that's down gives water for the dab's travel and time, and for any `extra_travel` in
+// pixels that's squeezed out for a dot (see src/dot.stet).
+pub fn Brush.drag(edit self, edit stone: Stone, dab: Dab, extra_travel: F64 = 0.0) {
   claim @water() + stone.water == old @water() + old stone.water
 
   // No bristle gets water from another, or from the stone.
@@ -165,7 +130,7 @@ pub fn Brush.drag(edit self, edit stone: Stone, dab: Dab) {
     spot == (old stone.spots)[at] or (old self).has_wet_bristle_on(at, old stone, dab)
   }
 
-  travel = dab.travel + ooze * dab.seconds + @squeeze(dab.pressure)
+  travel = dab.travel + ooze * dab.seconds + extra_travel
   for index, bristle in @bristles {
     invariant @loads.sum() + stone.water == (old @loads).sum() + old stone.water
     invariant every later in index..@loads.size { @loads[later] == (old @loads)[later] }

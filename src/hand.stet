@@ -1,9 +1,11 @@
 // The calligrapher's hand: turns her timed points into smooth curves, and says what she does when.
-import vectors { Vec2, vec2 }
+import vectors { Vec2 }
 import ./brush { Dab }
+import ./dot
 import ./script { Point, Script, Time }
 
-// A press is an instant when the pressure peaks. It matters only to a dot.
+// She lands to begin each mark, and a press is an instant when the pressure peaks. Those two matter
+// only to a dot, as src/dot.stet explains.
 pub type Action = dip | land(swath: F64) | press(Dab) | drag(Dab)
 
 // Both lists are in order of time.
@@ -70,36 +72,36 @@ pub fn Hand.actions(self, start: F64, end: F64) -> List<Action> {
   var actions = List<Action>(), now = start
   for dip in @dips[@dips.partition_point(time => time < start)..] {
     if dip >= end { break }
-    @add_drags(edit actions, now, dip)
+    @add_brushwork(edit actions, now, dip)
     actions.push(:dip)
     now = dip
   }
 
-  @add_drags(edit actions, now, end)
+  @add_brushwork(edit actions, now, end)
   actions
 }
 
 // Dabs are this many pixels apart at most, so that a bristle leaves an unbroken line.
 const longest_dab = 0.7
 
-fn Hand.add_drags(self, edit actions: List<Action>, start: F64, end: F64) {
+// Adds her landings, presses and drags, which is all that she does between dips.
+fn Hand.add_brushwork(self, edit actions: List<Action>, start: F64, end: F64) {
   for curve in @curves[@curves.partition_point(each => each.to.time <= start)..] {
     if curve.from.time >= end { break }
     if curve.from.time >= start and curve.swath is some(swath) { actions.push(:land(swath)) }
     if start < end {
-      curve.add_drags(edit actions, curve.progress(start), curve.progress(end))
+      curve.add_dabs(edit actions, curve.progress(start), curve.progress(end))
     }
   }
 }
 
-// Covers the part of the curve from `first` to `last`, where the whole is 0 to 1.
-fn Curve.add_drags(self, edit actions: List<Action>, first: F64, last: F64) {
+// Adds the presses and drags of the curve from `first` to `last`, where the whole is 0 to 1.
+fn Curve.add_dabs(self, edit actions: List<Action>, first: F64, last: F64) {
   // No part of the curve goes twice as fast as a straight line would.
-  most_travel = 2.0 * (place_of(@to) - place_of(@from)).length() * (last - first)
+  most_travel = 2.0 * (@to.place() - @from.place()).length() * (last - first)
   count = 1 + ((most_travel / longest_dab).to_int() else panic("a script's numbers are finite"))
   stride = (last - first) / F64(count)
 
-  // A drag has the pressure of its middle, so drags alone would miss the peak of a quick tap.
   if @leaves_peak and first == 0.0 { actions.push(press_at(@from)) }
   for index in 0..count {
     begin = first + stride * F64(index)
@@ -128,7 +130,7 @@ fn Curve.progress(self, time: F64) -> F64 {
 
 fn Curve.place(self, progress: F64) -> Vec2<F64> {
   rest = 1.0 - progress
-  place_of(@from).mix(place_of(@to), progress * progress * (3.0 - 2.0 * progress))
+  @from.place().mix(@to.place(), progress * progress * (3.0 - 2.0 * progress))
     + @leaving.scale(progress * rest * rest)
     - @arriving.scale(progress * progress * rest)
 }
@@ -141,47 +143,25 @@ fn curves_through(points: [Point]) -> List<Curve> {
   }
 
   List.filled_by(points.size - 1, index => {
-    length = (place_of(points[index + 1]) - place_of(points[index])).length()
+    length = (points[index + 1].place() - points[index].place()).length()
     Curve {
       from: points[index],
       to: points[index + 1],
       leaving: heading(points, index).scale(length),
       arriving: heading(points, index + 1).scale(length),
-      swath: if index == 0 or points[index].pressure == 0.0 {
-        swath_from(points[index..])
-      } else {
-        none
-      },
-      leaves_peak: is_peak(points, index),
-      reaches_peak: is_peak(points, index + 1),
+      swath: dot.swath_from(points, index),
+      leaves_peak: dot.is_peak(points, index),
+      reaches_peak: dot.is_peak(points, index + 1),
     }
   })
-}
-
-// She presses harder here than at the points on either side.
-fn is_peak(points: [Point], index: Int) -> Bool {
-  [index - 1, index + 1].all(side => points[index].pressure > (points.get(side)?.pressure else 0.0))
-}
-
-// The travel, weighted by pressure, until the stroke ends or a point with no pressure lifts the
-// brush.
-fn swath_from(points: [Point]) -> F64 {
-  var swath = 0.0
-  for index in 1..points.size {
-    (from, to) = (points[index - 1], points[index])
-    swath += (place_of(to) - place_of(from)).length() * (from.pressure + to.pressure) / 2.0
-    if to.pressure == 0.0 { break }
-  }
-
-  swath
 }
 
 // A blend of the directions into a point and out of it. The curves on both sides share it, so they
 // join smoothly.
 fn heading(points: [Point], index: Int) -> Vec2<F64> {
-  here = place_of(points[index])
-  way_in = here - place_of(points[max(index - 1, 0)])
-  way_out = place_of(points[min(index + 1, points.size - 1)]) - here
+  here = points[index].place()
+  way_in = here - points[max(index - 1, 0)].place()
+  way_out = points[min(index + 1, points.size - 1)].place() - here
   match (way_in.normalize(), way_out.normalize()) {
     (some(inward), some(outward)) => inward.mix(outward, share(way_out.length(), way_in.length()))
     (some(only), none) | (none, some(only)) => only
@@ -197,5 +177,3 @@ fn share(length: F64, other: F64) -> F64 {
   if 8.0 * other < length { return 1.0 - 4.0 * other / length }
   0.5
 }
-
-fn place_of(point: Point) -> Vec2<F64> { vec2(point.x, point.y) }

@@ -1,3 +1,4 @@
+import vectors { vec2 }
 import server/scenarios { CommandResult, read_file_bytes, run_command, write_file }
 import ./main { with_tool }
 
@@ -99,7 +100,7 @@ test "a dip in the middle of a step neither repeats nor skips any of the stroke"
   expect dabs.sum(dab => dab.seconds).is_near(0.01, 1e-9)
 }
 
-test "the brush lands once for each mark, and is told that mark's swath" {
+test "the brush lands once for each mark, with that mark's swath" {
   hand = hand_of("dip 1\n{line}3 200 80 0\n4 0 0 0\n5 0 0 0.5\nstroke\n5 9 9 0.5\n6 9 19 0.5")
   var swaths = List<F64>()
   for step in 0..30 {
@@ -133,8 +134,8 @@ fn hand_making(moves: [Vec2<F64>]) -> Hand {
 
 // How far the brush strays from the straight way between the ends of a move.
 fn Hand.bend_in(self, move: Int) -> F64 {
-  from = place_of(@curves[move].from)
-  way = place_of(@curves[move].to) - from
+  from = @curves[move].from.place()
+  way = @curves[move].to.place() - from
   var farthest = 0.0
   for dab in dabs_in(@actions(F64(move), F64(move + 1))) {
     offset = vec2(dab.x, dab.y) - from

@@ -1,5 +1,6 @@
 // The brush, the stone and the air together, a step of time at a time.
 import ./brush { Brush }
+import ./dot { Mark }
 import ./hand { Action, Hand }
 import ./moments { is_moment_of }
 import ./paving
@@ -19,6 +20,7 @@ pub fn nearest_step(seconds: F64) -> Int {
 pub type Scene {
   pub readonly hand: Hand,
   pub readonly brush: Brush,
+  mark: Mark,
   pub readonly stone: Stone,
   pub readonly air: Int = 0,
   pub readonly dipped: Int = 0,  // all the water that the brush has taken up
@@ -42,6 +44,7 @@ pub fn Scene.new(script: Script) -> Scene {
   Scene {
     hand: Hand.new(script),
     brush: Brush.new(script),
+    mark: Mark.new(script),
     stone: Stone.new(script.width, script.height, paving.lay(script)),
   }
 }
@@ -70,10 +73,15 @@ pub fn Scene.advance(edit self) {
 
 fn Scene.perform(edit self, action: Action) {
   match action {
-    :dip => @dipped += @brush.dip()
-    :land(swath) => @brush.land(swath)
-    :press(dab) => if @brush.shortfall(dab.pressure) > 0.0 { @brush.drag(edit @stone, dab) }
-    :drag(dab) => @brush.drag(edit @stone, dab)
+    :dip => {
+      @dipped += @brush.dip()
+      @mark.note_dip()
+    }
+    :land(swath) => @mark.begin(swath)
+    :press(dab) => if @mark.squeeze(dab.pressure) is some(extra_travel) {
+      @brush.drag(edit @stone, dab, extra_travel)
+    }
+    :drag(dab) => @brush.drag(edit @stone, dab, @mark.squeeze(dab.pressure) else 0.0)
   }
 }
 

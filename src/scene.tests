@@ -76,15 +76,20 @@ test "a dip at the very last moment still happens" {
 test "each step plays its own 120th of a second, and then spreads and dries" {
   writing = script.parse("size 9 5\nbrush 3\ndip 0\ndip 9.001\nstroke\n0.004 1 1 1\n10 8 4 0.5")
   hand = Hand.new(writing)
-  var scene = Scene.new(writing), brush = Brush.new(writing)
+  var scene = Scene.new(writing), brush = Brush.new(writing), mark = Mark.new(writing)
   var stone = Stone.new(9, 5, paving.lay(writing))
   for step in 0..1300 {
     for action in hand.actions(F64(step) / 120.0, F64(step + 1) / 120.0) {
       match action {
-        :dip => _ = brush.dip()
-        :land(swath) => brush.land(swath)
-        :press(dab) => if brush.shortfall(dab.pressure) > 0.0 { brush.drag(edit stone, dab) }
-        :drag(dab) => brush.drag(edit stone, dab)
+        :dip => {
+          _ = brush.dip()
+          mark.note_dip()
+        }
+        :land(swath) => mark.begin(swath)
+        :press(dab) => if mark.squeeze(dab.pressure) is some(extra_travel) {
+          brush.drag(edit stone, dab, extra_travel)
+        }
+        :drag(dab) => brush.drag(edit stone, dab, mark.squeeze(dab.pressure) else 0.0)
       }
     }
 
@@ -341,7 +346,7 @@ test "a stroke that's longer than a dot takes only what it travels and oozes, ev
   )
   writing = script.parse("size 100 60\ndip 0\nstroke\n0 25 30 1\n{rest}")
 
-  // The second brush is never told that it has landed, so nothing is squeezed from it.
+  // The second brush is only dragged, so nothing is squeezed from it.
   var scene = Scene.new(writing), brush = Brush.new(writing)
   var stone = Stone.new(100, 60, paving.lay(writing))
   _ = brush.dip()

@@ -1,4 +1,5 @@
 // Reads the calligrapher's script: her stone, her brush, her dips and her strokes.
+import vectors { Vec2, vec2 }
 
 pub const max_side = 8192
 pub const max_seconds = 86_400
@@ -14,6 +15,8 @@ pub type Time = F64 where 0.0 <= it <= F64(max_seconds)  // in seconds
 
 // The place is in pixels from the top left, and pressure is from 0 to 1.
 pub data Point { time: Time, x: F64, y: F64, pressure: F64 }
+
+pub fn Point.place(self) -> Vec2<F64> { vec2(@x, @y) }
 
 pub data Script {
   width: Side = 960,
