@@ -1,9 +1,6 @@
-import server/scenarios { CommandResult, run_command, write_file }
-import ./main { with_tool }
-
 const stroke = "size 60 40\nbrush 10\nstroke\n0.1 10 20 1\n0.4 50 20 1\n"
 
-fn scene_at(text: Str, step: Int) -> Scene {
+pub fn scene_at(text: Str, step: Int) -> Scene {
   var scene = Scene.new(script.parse(text))
   scene.advance_to(step)
   scene
@@ -113,260 +110,4 @@ test nearest_step {
   0.005   => 1
   0.35    => 42
   86400.0 => 10_368_000
-}
-
-// The pixels within a quarter of the brush's width of the stone's center.
-fn middle_of(writing: Script) -> List<Int> {
-  List.filled_by(writing.width * writing.height, at => at).filter(at => {
-    across = F64(at % writing.width) + 0.5 - F64(writing.width) / 2.0
-    down = F64(at / writing.width) + 0.5 - F64(writing.height) / 2.0
-    (across * across + down * down).sqrt() <= F64(writing.brush_width) / 4.0
-  })
-}
-
-fn Scene.wet_percent(self, pixels: [Int]) -> Int {
-  100 * pixels.count(at => @stone.spots[at].is_visibly_wet()) / pixels.size
-}
-
-test "a dot from a wide brush is solid, and still there after ten seconds" {
-  writing = script.parse("size 300 300\nbrush 100\ndip 0\nstroke\n1.0 150 150 1\n1.1 150 150 1")
-  var scene = Scene.new(writing)
-  scene.advance_to(nearest_step(1.6))
-  expect scene.wet_percent(middle_of(writing)) >= 95
-  scene.advance_to(nearest_step(11.1))
-  expect scene.wet_percent(middle_of(writing)) >= 50
-}
-
-// A fresh brush, whose dot may slide a tenth of its width in any direction.
-data Dot {
-  width: Int where 10 <= it <= 500,
-  porosity: script.Porosity,
-  seed: Size,
-  slide_degrees: u16?,
-}
-
-// The lines that come before the points, for a stone of that size.
-fn Dot.settings(self, width: Int, height: Int) -> Text {
-  "size {width} {height}\nbrush {@width}\nporosity {@porosity}\nseed {@seed}\ndip 0\nstroke\n"
-}
-
-// Where it begins and ends, as X Y, if it's at the center of a stone of that size.
-fn Dot.ends(self, width: Int, height: Int) -> (Text, Text) {
-  reach = if @slide_degrees is none { 0.0 } else { F64(@width) / 20.0 }
-  angle = F64(@slide_degrees else 0).to_radians()
-  (x, y) = (F64(width) / 2.0, F64(height) / 2.0)
-  (across, down) = (reach * angle.cos(), reach * angle.sin())
-  ("{x - across} {y - down}", "{x + across} {y + down}")
-}
-
-type Press = plain | quick | long | eased | tapped | after_hovering | dipped_late
-
-// The lines that follow `stroke`. Each way lifts the brush at 0.5 s.
-fn Press.lines(self, from: Str, to: Str) -> Text {
-  match self {
-    :plain => "0.4 {from} 1\n0.5 {to} 1"
-    :quick => "0.499 {from} 1\n0.5 {to} 1"
-    :long => "0 {from} 1\n0.5 {to} 1"
-    :eased => "0.2 {from} 0\n0.3 {from} 1\n0.4 {to} 1\n0.5 {to} 0"
-    :tapped => "0.492 {from} 0\n0.496 {from} 1\n0.5 {to} 0"
-    :after_hovering => "0 0 0 0\n0.399 {from} 0\n0.4 {from} 1\n0.5 {to} 1"
-    :dipped_late => "0.3 {from} 1\n0.4 {from} 1\n0.5 {to} 1"
-  }
-}
-
-test "every dot from a full brush is solid, however it's pressed" (dot: Dot, press: Press) {
-  set_time_limit(120s)
-
-  // The stone has room for the middle and no more, to keep this quick.
-  side = dot.width / 2 + 4
-  (from, to) = dot.ends(side, side)
-  var writing = script.parse(dot.settings(side, side) + press.lines(from, to))
-  if press == :dipped_late { writing.dips = [0.4] }
-  var scene = Scene.new(writing)
-  scene.advance_to(nearest_step(1.0))
-  expect scene.wet_percent(middle_of(writing)) >= 95
-}
-
-// For how many steps after the lift, at 0.5 s, half of the middle is visibly wet.
-fn lifetime(text: Str) -> Int {
-  writing = script.parse(text)
-  middle = middle_of(writing)
-  var scene = Scene.new(writing)
-  scene.advance_to(60)
-  while scene.wet_percent(middle) >= 50 { scene.advance_to(scene.step + 10) }
-  scene.step - 60
-}
-
-// Wider brushes take too long here, so test/dots.py has those.
-type SmallDot = Dot where it.width <= 24
-
-test "every dot fades along with a stroke in its place" (dot: SmallDot) {
-  set_time_limit(120s)
-
-  (width, height) = (3 * dot.width, 2 * dot.width)
-  (from, to) = dot.ends(width, height)
-  start = dot.settings(width, height)
-  of_dot = lifetime(start + Press.plain.lines(from, to))
-  of_stroke = lifetime(start + "0 0 {dot.width} 1\n0.5 {width} {dot.width} 1")
-  expect 3 * of_dot >= 2 * of_stroke
-
-  // Nor is it a blot that outstays the writing.
-  expect 2 * of_dot <= 3 * of_stroke
-}
-
-test "a narrow brush's dot lasts on glazed stone, where a stroke's water pools" {
-  seed = each(6, 18_062_223_268_472_449)
-  start = "size 30 20\nbrush 10\nporosity 0\nseed {seed}\ndip 0\nstroke\n"
-  expect 3 * lifetime("{start}0.4 15 10 1\n0.5 15 10 1")
-    >= 2 * lifetime("{start}0 0 10 1\n0.5 30 10 1")
-}
-
-test "a quick tap leaves a whole dot's water, whenever it falls" {
-  start = each(483..=492)
-  points = "0.{start} 50 50 0\n0.{start + 4} 50 50 1\n0.{start + 8} 50 50 0"
-  scene = scene_at("size 100 100\ndip 0\nstroke\n{points}", 61)
-  expect scene.dipped - scene.brush.water() >= 200_000_000
-}
-
-test "a narrow brush's tap lasts on glazed stone" {
-  start = "size 40 20\nbrush 10\nporosity 5\nseed 3360\ndip 0\nstroke\n"
-  of_tap = lifetime("{start}0.45 20 10 0\n0.475 20 10 1\n0.5 20 10 0")
-  expect of_tap > 5 * 120 and 3 * of_tap >= 2 * lifetime("{start}0 0 10 1\n0.5 40 10 1")
-}
-
-// A 20th of a second, halved up to ten times.
-data Instant { halvings: Tenths }
-
-fn Instant.seconds(self) -> F64 { 0.05 / F64(1 << @halvings) }
-
-// A press that doesn't stay at its peak. With no rise it begins there, and with no fall it ends
-// there.
-data Tap { rise: Instant?, fall: Instant?, earliness: u8 }
-  where rise is not none or fall is not none
-
-// The lines that follow `stroke`. It lifts the brush at any time in the step before 0.5 s.
-fn Tap.lines(self, place: Str, low: F64, peak: F64) -> Text {
-  lift = 0.5 - F64(@earliness) / 256.0 / 120.0
-  top = lift - (@fall?.seconds() else 0.0)
-  (@rise.map(rise => "{top - rise.seconds()} {place} {low}\n") else "")
-    + "{top} {place} {peak}\n"
-    + (@fall.map(_ => "{lift} {place} {low}\n") else "")
-}
-
-fn water_given(text: Str) -> Int {
-  scene = scene_at(text, 61)
-  scene.dipped - scene.brush.water()
-}
-
-type PeakTenths = Int where 3 <= it <= 10
-
-test "every tap gives about the water of a steady press as hard" (
-  dot: SmallDot,
-  tap: Tap,
-  tenths: PeakTenths,
-) {
-  (start, peak) = (dot.settings(40, 40), F64(tenths) / 10.0)
-  tapped = water_given(start + tap.lines("20 20", each(0.0, 0.2), peak))
-  briefest = water_given("{start}0.4999 20 20 {peak}\n0.5 20 20 {peak}")
-  as_long = water_given(start + tap.lines("20 20", peak, peak))
-  expect 95 * briefest <= 100 * tapped <= 105 * as_long
-}
-
-test "every tap that reaches full pressure is solid, and fades along with a stroke" (
-  dot: SmallDot,
-  tap: Tap,
-) {
-  set_time_limit(120s)
-
-  (width, height) = (3 * dot.width, 2 * dot.width)
-  start = dot.settings(width, height)
-  text = start + tap.lines(dot.ends(width, height).0, 0.0, 1.0)
-  expect scene_at(text, 120).wet_percent(middle_of(script.parse(text))) >= 95
-  expect 3 * lifetime(text) >= 2 * lifetime(start + "0 0 {dot.width} 1\n0.5 {width} {dot.width} 1")
-}
-
-// Half a second after a dot at brush 40, and any lines that come before it.
-fn after_dot(pressure: F64, before: Str = "dip 0") -> Scene {
-  scene_at("size 80 80\n{before}\nstroke\n1 40 40 {pressure}\n1.1 40 40 {pressure}", 192)
-}
-
-test "less pressure makes a smaller dot, and none makes none" {
-  sizes = [0.0, 0.25, 0.5, 0.75, 1.0].map(pressure => after_dot(pressure).stone.wet_pixels)
-  expect sizes[0] < sizes[1] < sizes[2] < sizes[3] < sizes[4] < 2 * 40 * 40
-  expect 3 * sizes[2] < sizes[4] < 5 * sizes[2]
-  expect after_dot(0.0).stone.water == 0
-}
-
-test "a dry brush makes no dot" { expect after_dot(1.0, before: "dip 1.2").stone.water == 0 }
-
-test "a tired brush makes a broken dot" {
-  // It first travels 20 widths, well above the dot.
-  var text = "size 220 220\ndip 0\nstroke"
-  for turn in 0..=4 { text.add("\n{F64(turn) / 5.0} {10 + turn % 2 * 200} 25 1") }
-  writing = script.parse("{text}\nstroke\n1 110 110 1\n1.1 110 110 1")
-  var scene = Scene.new(writing)
-  scene.advance_to(192)
-  expect 10 <= scene.wet_percent(middle_of(writing)) <= 70
-}
-
-test "each dot gets its own water, even within one stroke" {
-  between = each("stroke", "0.21 20 20 0\n0.29 100 20 0")
-  scene = scene_at(
-    "size 120 40\nbrush 30\ndip 0\nstroke\n0.1 20 20 1\n0.2 20 20 1\n{between}\n"
-      + "0.3 100 20 1\n0.4 100 20 1",
-    48,
-  )
-
-  on_left = scene.stone.spots.chunks(120).map(row => row[..60].sum(spot => spot.water())).sum()
-  expect 45 <= 100 * on_left / scene.stone.water <= 55
-}
-
-test "a trembling or a long press adds only what oozes" {
-  start = "size 100 100\nbrush 60\ndip 0\nstroke\n0 50 50 1"
-  var trembling = copy start
-  for tick in 1..=50 {
-    trembling.add("\n{F64(tick) / 100.0} 50 50 {1.0 - F64(tick % 2) / 10.0}")
-  }
-
-  [brief, long, shaky] = ["{start}\n0.01 50 50 1", "{start}\n0.5 50 50 1", trembling]
-      .map(text => scene_at(text, 61))
-      .map(scene => scene.dipped - scene.brush.water())
-    else panic("three scripts")
-
-  // Half a second of oozing adds less than half.
-  expect brief < shaky <= long and 2 * long < 3 * brief
-}
-
-test "a stroke that's longer than a dot takes only what it travels and oozes, even at a corner" {
-  rest = each(
-    "0.1 75 30 1",
-    "2 75 30 1",
-    "0.2 95 30 0.5\n0.3 95 30 1",
-    "0.2 55 30 0.5\n0.4 55 30 1\n0.6 55 55 1",
-  )
-  writing = script.parse("size 100 60\ndip 0\nstroke\n0 25 30 1\n{rest}")
-
-  // The second brush is only dragged, so nothing is squeezed from it.
-  var scene = Scene.new(writing), brush = Brush.new(writing)
-  var stone = Stone.new(100, 60, paving.lay(writing))
-  _ = brush.dip()
-  for step in 0..241 {
-    for action in scene.hand.actions(seconds_at(step), seconds_at(step + 1)) {
-      if action is :drag(dab) { brush.drag(edit stone, dab) }
-    }
-
-    scene.advance()
-  }
-
-  expect scene.brush.loads == brush.loads
-}
-
-test "a tap within one step wets all of a small stone at once" with scenarios {
-  points = "0.492 10 10 0\n0.496 10 10 1\n0.5 10 10 0\n"
-  with_tool(() => {
-    write_file("new", "size 20 20\nbristles 20000\ndip 0\nstroke\n{points}")
-    expect run_command("new out --fps 2 --until 1") == CommandResult {
-      stdout: "frames: 3, at 2 a second\nmost visible: 0.500 s, with 400 wet pixels\n",
-    }
-  })
 }
