@@ -5,6 +5,20 @@ import ./paving
 import ./scene { Scene, nearest_step, scene_at, seconds_at }
 import ./stone { Stone }
 
+// A stone, and a brush with the usual reach and bristles.
+data Setup { width: Int, height: Int, brush: Int, porosity: Int, seed: Int }
+
+// A script of one stroke through those points. Every stroke that's given here ends by 0.5 s.
+fn Setup.script(self, points: Str, dip_time: F64 = 0.0) -> Text {
+  "size {@width} {@height}\nbrush {@brush}\nporosity {@porosity}\nseed {@seed}\n"
+    + "dip {dip_time}\nstroke\n{points}"
+}
+
+// The lifetime that a dot's is measured against: that of a level stroke through the center.
+fn Setup.stroke_lifetime(self) -> Int {
+  lifetime(@script("0 0 {@height / 2} 1\n0.5 {@width} {@height / 2} 1"))
+}
+
 // The pixels within a quarter of the brush's width of the stone's center.
 fn middle_of(writing: Script) -> List<Int> {
   List.filled_by(writing.width * writing.height, at => at).filter(at => {
@@ -18,63 +32,9 @@ fn Scene.wet_percent(self, pixels: [Int]) -> Int {
   100 * pixels.count(at => @stone.spots[at].is_visibly_wet()) / pixels.size
 }
 
-test "a dot from a wide brush is solid, and still there after ten seconds" {
-  writing = script.parse("size 300 300\nbrush 100\ndip 0\nstroke\n1.0 150 150 1\n1.1 150 150 1")
-  var scene = Scene.new(writing)
-  scene.advance_to(nearest_step(1.6))
-  expect scene.wet_percent(middle_of(writing)) >= 95
-  scene.advance_to(nearest_step(11.1))
-  expect scene.wet_percent(middle_of(writing)) >= 50
-}
-
-// A fresh brush, whose dot may slide a tenth of its width in any direction.
-data Dot {
-  width: Int where 10 <= it <= 500,
-  porosity: script.Porosity,
-  seed: Size,
-  slide_degrees: u16?,
-}
-
-// The lines that come before the points, for a stone of that size.
-fn Dot.settings(self, width: Int, height: Int) -> Text {
-  "size {width} {height}\nbrush {@width}\nporosity {@porosity}\nseed {@seed}\ndip 0\nstroke\n"
-}
-
-// Where it begins and ends, as X Y, if it's at the center of a stone of that size.
-fn Dot.ends(self, width: Int, height: Int) -> (Text, Text) {
-  reach = if @slide_degrees is none { 0.0 } else { F64(@width) / 20.0 }
-  angle = F64(@slide_degrees else 0).to_radians()
-  (x, y) = (F64(width) / 2.0, F64(height) / 2.0)
-  (across, down) = (reach * angle.cos(), reach * angle.sin())
-  ("{x - across} {y - down}", "{x + across} {y + down}")
-}
-
-type Press = plain | quick | long | eased | tapped | after_hovering | dipped_late
-
-// The lines that follow `stroke`. Each way lifts the brush at 0.5 s.
-fn Press.lines(self, from: Str, to: Str) -> Text {
-  match self {
-    :plain => "0.4 {from} 1\n0.5 {to} 1"
-    :quick => "0.499 {from} 1\n0.5 {to} 1"
-    :long => "0 {from} 1\n0.5 {to} 1"
-    :eased => "0.2 {from} 0\n0.3 {from} 1\n0.4 {to} 1\n0.5 {to} 0"
-    :tapped => "0.492 {from} 0\n0.496 {from} 1\n0.5 {to} 0"
-    :after_hovering => "0 0 0 0\n0.399 {from} 0\n0.4 {from} 1\n0.5 {to} 1"
-    :dipped_late => "0.3 {from} 1\n0.4 {from} 1\n0.5 {to} 1"
-  }
-}
-
-test "every dot from a full brush is solid, however it's pressed" (dot: Dot, press: Press) {
-  set_time_limit(120s)
-
-  // The stone has room for the middle and no more, to keep this quick.
-  side = dot.width / 2 + 4
-  (from, to) = dot.ends(side, side)
-  var writing = script.parse(dot.settings(side, side) + press.lines(from, to))
-  if press == :dipped_late { writing.dips = [0.4] }
-  var scene = Scene.new(writing)
-  scene.advance_to(nearest_step(1.0))
-  expect scene.wet_percent(middle_of(writing)) >= 95
+// How much of the middle is visibly wet half a second after the lift, at 0.5 s.
+fn percent_solid(text: Str) -> Int {
+  scene_at(text, 120).wet_percent(middle_of(script.parse(text)))
 }
 
 // For how many steps after the lift, at 0.5 s, half of the middle is visibly wet.
@@ -87,41 +47,34 @@ fn lifetime(text: Str) -> Int {
   scene.step - 60
 }
 
-// Wider brushes take too long here, so test/dots.py has those.
-type SmallDot = Dot where it.width <= 24
-
-test "every dot fades along with a stroke in its place" (dot: SmallDot) {
-  set_time_limit(120s)
-
-  (width, height) = (3 * dot.width, 2 * dot.width)
-  (from, to) = dot.ends(width, height)
-  start = dot.settings(width, height)
-  of_dot = lifetime(start + Press.plain.lines(from, to))
-  of_stroke = lifetime(start + "0 0 {dot.width} 1\n0.5 {width} {dot.width} 1")
-  expect 3 * of_dot >= 2 * of_stroke
-
-  // Nor is it a blot that outstays the writing.
-  expect 2 * of_dot <= 3 * of_stroke
+// What the brush has lost just after the lift, at 0.5 s.
+fn water_given(text: Str) -> Int {
+  scene = scene_at(text, 61)
+  scene.dipped - scene.brush.water()
 }
 
-test "a narrow brush's dot lasts on glazed stone, where a stroke's water pools" {
-  seed = each(6, 18_062_223_268_472_449)
-  start = "size 30 20\nbrush 10\nporosity 0\nseed {seed}\ndip 0\nstroke\n"
-  expect 3 * lifetime("{start}0.4 15 10 1\n0.5 15 10 1")
-    >= 2 * lifetime("{start}0 0 10 1\n0.5 30 10 1")
+// A dot at the stone's center, which may slide a tenth of the brush's width in any direction.
+data Dot {
+  brush: Int where 10 <= it <= 500,
+  porosity: script.Porosity,
+  seed: Size,
+  slide_degrees: u16?,
 }
 
-test "a quick tap leaves a whole dot's water, whenever it falls" {
-  start = each(483..=492)
-  points = "0.{start} 50 50 0\n0.{start + 4} 50 50 1\n0.{start + 8} 50 50 0"
-  scene = scene_at("size 100 100\ndip 0\nstroke\n{points}", 61)
-  expect scene.dipped - scene.brush.water() >= 200_000_000
+// Wider brushes take too long to dry here, so test/dots.py has those.
+type SmallDot = Dot where it.brush <= 24
+
+fn Dot.on_stone(self, width: Int, height: Int) -> Setup {
+  Setup { width, height, brush: @brush, porosity: @porosity, seed: @seed }
 }
 
-test "a narrow brush's tap lasts on glazed stone" {
-  start = "size 40 20\nbrush 10\nporosity 5\nseed 3360\ndip 0\nstroke\n"
-  of_tap = lifetime("{start}0.45 20 10 0\n0.475 20 10 1\n0.5 20 10 0")
-  expect of_tap > 5 * 120 and 3 * of_tap >= 2 * lifetime("{start}0 0 10 1\n0.5 40 10 1")
+// Where it begins and ends, as X Y.
+fn Dot.ends(self, setup: Setup) -> (Text, Text) {
+  half_slide = if @slide_degrees is none { 0.0 } else { F64(@brush) / 20.0 }
+  angle = F64(@slide_degrees else 0).to_radians()
+  (x, y) = (F64(setup.width) / 2.0, F64(setup.height) / 2.0)
+  (across, down) = (half_slide * angle.cos(), half_slide * angle.sin())
+  ("{x - across} {y - down}", "{x + across} {y + down}")
 }
 
 // A 20th of a second, halved up to ten times.
@@ -134,18 +87,111 @@ fn Instant.seconds(self) -> F64 { 0.05 / F64(1 << @halvings) }
 data Tap { rise: Instant?, fall: Instant?, earliness: u8 }
   where rise is not none or fall is not none
 
-// The lines that follow `stroke`. It lifts the brush at any time in the step before 0.5 s.
-fn Tap.lines(self, place: Str, low: F64, peak: F64) -> Text {
+// It lifts the brush at any time in the step before 0.5 s, and any slide is in its last move.
+fn Tap.points(self, from: Str, to: Str, low: F64 = 0.0, peak: F64 = 1.0) -> Text {
   lift = 0.5 - F64(@earliness) / 256.0 / 120.0
   top = lift - (@fall?.seconds() else 0.0)
-  (@rise.map(rise => "{top - rise.seconds()} {place} {low}\n") else "")
-    + "{top} {place} {peak}\n"
-    + (@fall.map(_ => "{lift} {place} {low}\n") else "")
+  rising = @rise.map(rise => "{top - rise.seconds()} {from} {low}\n") else ""
+  falling = @fall.map(_ => "{top} {from} {peak}\n{lift} {to} {low}\n")
+  rising + (falling else "{top} {to} {peak}\n")
 }
 
-fn water_given(text: Str) -> Int {
-  scene = scene_at(text, 61)
-  scene.dipped - scene.brush.water()
+// The ways to reach full pressure, and lift the brush at 0.5 s.
+type Press = plain | quick | long | eased | tapped(Tap) | after_hovering | dipped_late
+
+fn Dot.script(self, setup: Setup, press: Press) -> Text {
+  (from, to) = @ends(setup)
+  match press {
+    :plain => setup.script("0.4 {from} 1\n0.5 {to} 1")
+    :quick => setup.script("0.499 {from} 1\n0.5 {to} 1")
+    :long => setup.script("0 {from} 1\n0.5 {to} 1")
+    :eased => setup.script("0.2 {from} 0\n0.3 {from} 1\n0.4 {to} 1\n0.5 {to} 0")
+    :tapped(tap) => setup.script(tap.points(from, to))
+    :after_hovering => setup.script("0 0 0 0\n0.399 {from} 0\n0.4 {from} 1\n0.5 {to} 1")
+    :dipped_late => setup.script("0.3 {from} 1\n0.4 {from} 1\n0.5 {to} 1", dip_time: 0.4)
+  }
+}
+
+// A dot is solid, and fades along with the strokes.
+
+test "every dot from a full brush is solid, however it's pressed" (dot: Dot, press: Press) {
+  set_time_limit(120s)
+
+  // The stone has room for the middle and no more, to keep this quick.
+  side = dot.brush / 2 + 4
+  expect percent_solid(dot.script(dot.on_stone(side, side), press)) >= 95
+}
+
+test "a sliding tap within one step is solid, from the narrowest brush to the widest" {
+  set_time_limit(120s)
+
+  dot = Dot { brush: each(10, 40, 500), porosity: each(0, 100), seed: 1, slide_degrees: 30 }
+  setup = dot.on_stone(dot.brush / 2 + 4, dot.brush / 2 + 4)
+  (from, to) = dot.ends(setup)
+  expect percent_solid(setup.script("0.492 {from} 0\n0.496 {from} 1\n0.5 {to} 0")) >= 95
+}
+
+test "every dot fades along with a stroke in its place" (dot: SmallDot) {
+  set_time_limit(120s)
+
+  setup = dot.on_stone(3 * dot.brush, 2 * dot.brush)
+  (of_dot, of_stroke) = (lifetime(dot.script(setup, :plain)), setup.stroke_lifetime())
+  expect 3 * of_dot >= 2 * of_stroke
+
+  // Nor is it a blot that outstays the writing.
+  expect 2 * of_dot <= 3 * of_stroke
+}
+
+test "every tap that reaches full pressure is solid, and fades along with a stroke" (
+  dot: SmallDot,
+  tap: Tap,
+) {
+  set_time_limit(120s)
+
+  setup = dot.on_stone(3 * dot.brush, 2 * dot.brush)
+  place = dot.ends(setup).0
+  text = setup.script(tap.points(place, place))
+  expect percent_solid(text) >= 95
+  expect 3 * lifetime(text) >= 2 * setup.stroke_lifetime()
+}
+
+test "a dot from a wide brush is solid, and still there after ten seconds" {
+  writing = script.parse("size 300 300\nbrush 100\ndip 0\nstroke\n1.0 150 150 1\n1.1 150 150 1")
+  var scene = Scene.new(writing)
+  scene.advance_to(nearest_step(1.6))
+  expect scene.wet_percent(middle_of(writing)) >= 95
+  scene.advance_to(nearest_step(11.1))
+  expect scene.wet_percent(middle_of(writing)) >= 50
+}
+
+test "a narrow brush's dot lasts on glazed stone, where a stroke's water pools" {
+  seed = each(6, 18_062_223_268_472_449)
+  setup = Setup { width: 30, height: 20, brush: 10, porosity: 0, seed }
+  expect 3 * lifetime(setup.script("0.4 15 10 1\n0.5 15 10 1")) >= 2 * setup.stroke_lifetime()
+}
+
+test "a narrow brush's tap lasts on glazed stone" {
+  setup = Setup { width: 40, height: 20, brush: 10, porosity: 5, seed: 3360 }
+  of_tap = lifetime(setup.script("0.45 20 10 0\n0.475 20 10 1\n0.5 20 10 0"))
+  expect of_tap > 5 * 120 and 3 * of_tap >= 2 * setup.stroke_lifetime()
+}
+
+test "a tap within one step wets all of a small stone at once" with scenarios {
+  points = "0.492 10 10 0\n0.496 10 10 1\n0.5 10 10 0\n"
+  with_tool(() => {
+    write_file("new", "size 20 20\nbristles 20000\ndip 0\nstroke\n{points}")
+    expect run_command("new out --fps 2 --until 1") == CommandResult {
+      stdout: "frames: 3, at 2 a second\nmost visible: 0.500 s, with 400 wet pixels\n",
+    }
+  })
+}
+
+// How much water a mark gets.
+
+test "a quick tap leaves a whole dot's water, whenever it falls" {
+  start = each(483..=492)
+  points = "0.{start} 50 50 0\n0.{start + 4} 50 50 1\n0.{start + 8} 50 50 0"
+  expect water_given("size 100 100\ndip 0\nstroke\n{points}") >= 200_000_000
 }
 
 type PeakTenths = Int where 3 <= it <= 10
@@ -155,24 +201,26 @@ test "every tap gives about the water of a steady press as hard" (
   tap: Tap,
   tenths: PeakTenths,
 ) {
-  (start, peak) = (dot.settings(40, 40), F64(tenths) / 10.0)
-  tapped = water_given(start + tap.lines("20 20", each(0.0, 0.2), peak))
-  briefest = water_given("{start}0.4999 20 20 {peak}\n0.5 20 20 {peak}")
-  as_long = water_given(start + tap.lines("20 20", peak, peak))
+  (setup, place, peak) = (dot.on_stone(40, 40), "20 20", F64(tenths) / 10.0)
+  tapped = water_given(setup.script(tap.points(place, place, low: each(0.0, 0.2), peak: peak)))
+  briefest = water_given(setup.script("0.4999 {place} {peak}\n0.5 {place} {peak}"))
+  as_long = water_given(setup.script(tap.points(place, place, low: peak, peak: peak)))
   expect 95 * briefest <= 100 * tapped <= 105 * as_long
 }
 
-test "every tap that reaches full pressure is solid, and fades along with a stroke" (
-  dot: SmallDot,
-  tap: Tap,
-) {
-  set_time_limit(120s)
+test "a trembling or a long press adds only what oozes" {
+  start = "size 100 100\nbrush 60\ndip 0\nstroke\n0 50 50 1"
+  var trembling = copy start
+  for tick in 1..=50 {
+    trembling.add("\n{F64(tick) / 100.0} 50 50 {1.0 - F64(tick % 2) / 10.0}")
+  }
 
-  (width, height) = (3 * dot.width, 2 * dot.width)
-  start = dot.settings(width, height)
-  text = start + tap.lines(dot.ends(width, height).0, 0.0, 1.0)
-  expect scene_at(text, 120).wet_percent(middle_of(script.parse(text))) >= 95
-  expect 3 * lifetime(text) >= 2 * lifetime(start + "0 0 {dot.width} 1\n0.5 {width} {dot.width} 1")
+  [brief, long, shaky] = ["{start}\n0.01 50 50 1", "{start}\n0.5 50 50 1", trembling].map(
+    text => water_given(text)
+  ) else panic("three scripts")
+
+  // Half a second of oozing adds less than half.
+  expect brief < shaky <= long and 2 * long < 3 * brief
 }
 
 // Half a second after a dot at brush 40, and any lines that come before it.
@@ -211,22 +259,6 @@ test "each dot gets its own water, even within one stroke" {
   expect 45 <= 100 * on_left / scene.stone.water <= 55
 }
 
-test "a trembling or a long press adds only what oozes" {
-  start = "size 100 100\nbrush 60\ndip 0\nstroke\n0 50 50 1"
-  var trembling = copy start
-  for tick in 1..=50 {
-    trembling.add("\n{F64(tick) / 100.0} 50 50 {1.0 - F64(tick % 2) / 10.0}")
-  }
-
-  [brief, long, shaky] = ["{start}\n0.01 50 50 1", "{start}\n0.5 50 50 1", trembling]
-      .map(text => scene_at(text, 61))
-      .map(scene => scene.dipped - scene.brush.water())
-    else panic("three scripts")
-
-  // Half a second of oozing adds less than half.
-  expect brief < shaky <= long and 2 * long < 3 * brief
-}
-
 test "a stroke that's longer than a dot takes only what it travels and oozes, even at a corner" {
   rest = each(
     "0.1 75 30 1",
@@ -249,14 +281,4 @@ test "a stroke that's longer than a dot takes only what it travels and oozes, ev
   }
 
   expect scene.brush.loads == brush.loads
-}
-
-test "a tap within one step wets all of a small stone at once" with scenarios {
-  points = "0.492 10 10 0\n0.496 10 10 1\n0.5 10 10 0\n"
-  with_tool(() => {
-    write_file("new", "size 20 20\nbristles 20000\ndip 0\nstroke\n{points}")
-    expect run_command("new out --fps 2 --until 1") == CommandResult {
-      stdout: "frames: 3, at 2 a second\nmost visible: 0.500 s, with 400 wet pixels\n",
-    }
-  })
 }
