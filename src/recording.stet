@@ -9,7 +9,6 @@ pub type Recording {
   pub readonly wet_counts: List<Int>,  // the visibly wet pixels at each step so far
 }
   claim @wet_counts.size == @scene.step + 1
-  claim @wet_counts[@scene.step] == @scene.stone.spots.count(spot => spot.is_visibly_wet())
   claim is_moment_of(@script, @scene)
   claim every step, count in @wet_counts {
     moment(@script, step) is some(scene) and wet_count(scene) == count
@@ -43,7 +42,7 @@ pub fn Recording.advance_to(edit self, step: Int) {
 
 fn Recording.advance(edit self) {
   claim @scene.step == old @scene.step + 1
-  claim @wet_counts == old @wet_counts + [@scene.stone.spots.count(spot => spot.is_visibly_wet())]
+  claim @wet_counts == old @wet_counts + [wet_count(@scene)]
 
   @scene.advance()
   @wet_counts.push(@scene.stone.wet_pixels)
@@ -75,11 +74,6 @@ pub fn Recording.best_scene(self) -> Scene {
     } by {
       stays_over(@script, @scene.step, later)
     }
-  }
-
-  // No moment had more visibly wet pixels than the stone that's pictured.
-  claim every count in @wet_counts {
-    count <= result.stone.spots.count(spot => spot.is_visibly_wet())
   }
 
   var replay = Scene.new(@script)

@@ -2,19 +2,17 @@
 # Runs the example through the built program, $PROGRAM, in an empty folder.
 set -eu
 
-most_in() { sed -n 's/^most visible: .* with \(.*\) wet pixels$/\1/p' "$1" | tr -d ,; }
+example="$(dirname "$0")/../examples/water-stone.txt"
 
-# The example's best moment, which comes before 12 s, has within 10% of 107,129 wet pixels.
-"$PROGRAM" "$(dirname "$0")/../examples/water-stone.txt" usual --fps 1 --until 12 > summary
-most=$(most_in summary)
-test "$most" -ge 96417
-test "$most" -le 117841
+# A plain run chooses the moment that test/title.sh's title does, which comes before 12 s.
+"$PROGRAM" "$example" usual --fps 1 --until 12 > summary
+grep -Fx 'most visible: 10.242 s, with 107,129 wet pixels' summary
 
 # The stone is made hotter, so that the run is shorter.
-sed 's/^warmth .*/warmth 55/' "$(dirname "$0")/../examples/water-stone.txt" > example.txt
+sed 's/^warmth .*/warmth 55/' "$example" > hot.txt
 
-"$PROGRAM" example.txt whole --fps 1 > summary
-most=$(most_in summary)
+"$PROGRAM" hot.txt whole --fps 1 > summary
+most=$(sed -n 's/^most visible: .* with \(.*\) wet pixels$/\1/p' summary | tr -d ,)
 test "$most" -gt 30000
 
 # The water adds up in every frame, and no frame shows more than the chosen moment.
@@ -30,5 +28,5 @@ test "$(cmp -l whole/frame-0000.ppm whole/best.ppm | wc -l)" -eq $((3 * most))
 cmp whole/frame-0000.ppm "$(ls whole/frame-*.ppm | tail -n 1)"
 
 # Another run gives the same pictures.
-"$PROGRAM" example.txt part --fps 2 --until 3 > /dev/null
+"$PROGRAM" hot.txt part --fps 2 --until 3 > /dev/null
 cmp whole/frame-0003.ppm part/frame-0006.ppm
