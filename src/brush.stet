@@ -75,11 +75,16 @@ fn bind_bristles(count: Size, usual_capacity: F64, seed: Int) -> List<Bristle> {
   bristles
 }
 
+// In turns. It's 2 minus the golden ratio, which no simple fraction comes near, so places that are
+// this far apart never line up in spokes.
+const golden_angle = 0.381966
+
 // Spreads places over a disk of radius 1 from the middle outward, like the seeds of a sunflower
 // but less tidily.
 fn scatter(index: Int, count: Int, edit rng: random.Rng) -> Vec2<F64> {
   distance = ((F64(index) + rng.float()) / F64(count)).sqrt()
-  angle = tau * (F64(index) * 0.381966).floor_mod(1.0) + 0.5 * rng.float() / F64(index + 1).sqrt()
+  angle =
+    tau * (F64(index) * golden_angle).floor_mod(1.0) + 0.5 * rng.float() / F64(index + 1).sqrt()
   vec2(distance * angle.cos(), distance * angle.sin())
 }
 

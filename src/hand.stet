@@ -163,16 +163,17 @@ fn heading(points: [Point], index: Int) -> Vec2<F64> {
   way_in = here - points[max(index - 1, 0)].place()
   way_out = points[min(index + 1, points.size - 1)].place() - here
   match (way_in.normalize(), way_out.normalize()) {
-    (some(inward), some(outward)) => inward.mix(outward, share(way_out.length(), way_in.length()))
+    (some(inward), some(outward)) =>
+      inward.mix(outward, heading_weight(way_out.length(), way_in.length()))
     (some(only), none) | (none, some(only)) => only
     (none, none) => Vec2.zero()
   }
 }
 
-// A move's share of the heading where it meets another. That's half, unless one is over eight times
-// as long. A curve strays by up to a quarter of how far its tangents point sideways, so a share of
-// four times the ratio keeps the long move's bend within the short move's length.
-fn share(length: F64, other: F64) -> F64 {
+// A move's weight in the heading where it meets another. That's half, unless one is over eight
+// times as long. A curve strays by up to a quarter of how far its tangents point sideways, so a
+// weight of four times the ratio keeps the long move's bend within the short move's length.
+fn heading_weight(length: F64, other: F64) -> F64 {
   if 8.0 * length < other { return 4.0 * length / other }
   if 8.0 * other < length { return 1.0 - 4.0 * other / length }
   0.5

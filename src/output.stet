@@ -25,7 +25,7 @@ pub type Destination {
   script_at_start: io.Stat?,
 }
 
-// No other run can save in the folder until this is dropped, if its disk has locks.
+// Nothing reads the lock, but holding it keeps other runs out until this is dropped.
 pub type LockedFolder { folder: Folder, lock: io.Lock? }
 
 pub fn Destination.new(folder_path: Path, script_path: Path) -> Destination {

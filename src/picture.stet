@@ -22,20 +22,26 @@ pub spec fn depicts(file: [u8], stone: Stone, look: Look) -> Bool {
   file.size == header.size + 3 * stone.width * stone.height
     and file[..header.size] == header
     and match look {
-      :paving => shows_all(file[header.size..], stone)
+      :paving => is_paving_of(file[header.size..], stone)
       :matte => is_matte_of(file[header.size..], stone.spots)
     }
 }
 
-spec fn shows_all(bytes: [u8], stone: Stone) -> Bool {
+spec fn is_paving_of(bytes: [u8], stone: Stone) -> Bool {
   bytes.size == 3 * stone.spots.size and every at, spot in stone.spots {
-    shows(bytes[3 * at], bytes[3 * at + 1], bytes[3 * at + 2], stone.grains[at].color, spot)
+    is_paving_pixel(
+      bytes[3 * at],
+      bytes[3 * at + 1],
+      bytes[3 * at + 2],
+      stone.grains[at].color,
+      spot,
+    )
   }
 }
 
 // Returns three bytes for each pixel.
 fn paving_pixels(stone: Stone) -> List<u8> {
-  claim shows_all(result, stone)
+  claim is_paving_of(result, stone)
 
   var bytes = List.filled(3 * stone.spots.size, u8(0))
   for at, spot in stone.spots {
@@ -55,7 +61,7 @@ fn paving_pixels(stone: Stone) -> List<u8> {
 }
 
 // A visibly wet pixel is darker than dry stone, and any other looks exactly like dry stone.
-spec fn shows(red: u8, green: u8, blue: u8, dry: Color, spot: Spot) -> Bool {
+spec fn is_paving_pixel(red: u8, green: u8, blue: u8, dry: Color, spot: Spot) -> Bool {
   if spot.is_visibly_wet() {
     red < dry.red and green < dry.green and blue < dry.blue
   } else {
@@ -69,13 +75,13 @@ const soaking = 56_000
 // A film this deep mirrors the sky as much as any can.
 const puddle = 60_000
 
-fn wet_color(dry: Color, spot: Spot, sparkle: Share) -> (u8, u8, u8) {
+fn wet_color(dry: Color, spot: Spot, sparkle: Fraction) -> (u8, u8, u8) {
   claim result.0 < dry.red and result.1 < dry.green and result.2 < dry.blue
 
   // The first water darkens stone the most.
-  dryness = 256 - share(spot.water() - visible_water, soaking)
+  dryness = 256 - fraction(spot.water() - visible_water, soaking)
   tone = 112 + 116 * dryness * dryness / 65_536
-  gloss = share(spot.film, puddle)
+  gloss = fraction(spot.film, puddle)
   shine = gloss * sparkle / 560
   (
     dimmed(dry.red, tone - gloss / 14 + shine),
@@ -85,17 +91,17 @@ fn wet_color(dry: Color, spot: Spot, sparkle: Share) -> (u8, u8, u8) {
 }
 
 // How much the water's surface tilts toward the sun, which is at the upper left.
-fn glint(stone: Stone, at: Size) -> Share {
+fn glint(stone: Stone, at: Size) -> Fraction {
   sunward = at - stone.width - 1
   if sunward < 0 or at % stone.width == 0 { return 0 }
   rise = stone.level(at) - stone.level(sunward)
-  share(rise - 2500, 11_000)
+  fraction(rise - 2500, 11_000)
 }
 
-// A fraction in 256ths.
-type Share = Int where 0 <= it <= 256
+// From nothing to the whole, in 256ths.
+type Fraction = Int where 0 <= it <= 256
 
-fn share(amount: Int, whole: Int) -> Share { amount.clamp(0, whole) * 256 / whole }
+fn fraction(amount: Int, whole: Int) -> Fraction { amount.clamp(0, whole) * 256 / whole }
 
 // The tone is in 256ths. Even the brightest glint stays darker than dry stone.
 fn dimmed(level: Channel, tone: Int) -> u8 {

@@ -15,9 +15,10 @@ pub fn Spot.is_visibly_wet(self) -> Bool {
   @water() >= visible_water
 }
 
-// Most of the stone is dry most of the time, so its pixels are grouped in runs, and the dry runs
-// are skipped. A stone with no water isn't searched at all, since a wait can be millions of steps.
-const run_size = 32
+// Most of the stone is dry most of the time, so its pixels are grouped in strips, and the dry
+// strips are skipped. A stone with no water isn't searched at all, since a wait can be millions of
+// steps.
+const strip_size = 32
 
 pub type Stone {
   pub readonly width: Size,
@@ -26,7 +27,7 @@ pub type Stone {
   pub readonly spots: List<Spot>,
   pub readonly water: Int = 0,
   pub readonly wet_pixels: Int = 0,
-  is_run_damp: List<Bool>,
+  is_strip_damp: List<Bool>,
   spreads_backward: Bool = false,
 }
   claim @spots.size == @grains.size and @grains.size == @width * @height
@@ -36,9 +37,9 @@ pub type Stone {
   }
   claim @water == @spots.sum(spot => spot.water())
   claim @wet_pixels == @spots.count(spot => spot.is_visibly_wet())
-  claim @is_run_damp.size == @spots.size / run_size + 1
+  claim @is_strip_damp.size == @spots.size / strip_size + 1
   claim every at, spot in @spots {
-    if spot.water() > 0 { @is_run_damp[at / run_size] }
+    if spot.water() > 0 { @is_strip_damp[at / strip_size] }
   }
 
 pub fn Stone.new(width: Size, height: Size, take grains: List<Grain>) -> Stone {
@@ -49,7 +50,7 @@ pub fn Stone.new(width: Size, height: Size, take grains: List<Grain>) -> Stone {
   Stone {
     width,
     height,
-    is_run_damp: List.filled(grains.size / run_size + 1, false),
+    is_strip_damp: List.filled(grains.size / strip_size + 1, false),
     grains,
     spots,
   }
@@ -96,11 +97,11 @@ pub fn Stone.dry(edit self) -> Int {
   if @water == 0 { return 0 }
 
   before = @water
-  for run in 0..@is_run_damp.size {
-    invariant @water < before or (@water == before and @is_dry_before(run * run_size))
+  for strip in 0..@is_strip_damp.size {
+    invariant @water < before or (@water == before and @is_dry_before(strip * strip_size))
     invariant @is_no_wetter_than(old self)
 
-    if @is_run_damp[run] { @dry_run(run) }
+    if @is_strip_damp[strip] { @dry_strip(strip) }
   }
 
   before - @water
@@ -117,15 +118,15 @@ spec fn Stone.is_dry_before(self, end: Int) -> Bool {
   }
 }
 
-fn Stone.dry_run(edit self, run: Size) {
+fn Stone.dry_strip(edit self, strip: Size) {
   claim @water <= old @water
   claim @is_no_wetter_than(old self)
-  claim if @water == old @water and (old self).is_dry_before(run * run_size) {
-    @is_dry_before((run + 1) * run_size)
+  claim if @water == old @water and (old self).is_dry_before(strip * strip_size) {
+    @is_dry_before((strip + 1) * strip_size)
   }
 
-  start = run * run_size
-  end = min(start + run_size, @spots.size)
+  start = strip * strip_size
+  end = min(start + strip_size, @spots.size)
   var is_damp = false
   for at in start..end {
     if @spots[at].water() == 0 { continue }
@@ -134,7 +135,7 @@ fn Stone.dry_run(edit self, run: Size) {
     if spot.water() > 0 { is_damp = true }
   }
 
-  @is_run_damp[run] = is_damp
+  @is_strip_damp[strip] = is_damp
 }
 
 fn soaked_in(spot: Spot, grain: Grain) -> Spot {
@@ -169,19 +170,19 @@ pub fn Stone.spread(edit self) {
   @spreads_backward = not @spreads_backward
   if @water == 0 { return }
 
-  runs = @is_run_damp.size
-  for index in 0..runs {
-    run = if @spreads_backward { runs - 1 - index } else { index }
-    if @is_run_damp[run] { @spread_run(run) }
+  strips = @is_strip_damp.size
+  for index in 0..strips {
+    strip = if @spreads_backward { strips - 1 - index } else { index }
+    if @is_strip_damp[strip] { @spread_strip(strip) }
   }
 }
 
-fn Stone.spread_run(edit self, run: Size) {
+fn Stone.spread_strip(edit self, strip: Size) {
   claim @water == old @water
   claim if old @wet_pixels == 0 { @spots == old @spots }
 
-  start = run * run_size
-  end = min(start + run_size, @spots.size)
+  start = strip * strip_size
+  end = min(start + strip_size, @spots.size)
   for index in start..end {
     @spread_from(if @spreads_backward { start + end - 1 - index } else { index })
   }
@@ -194,15 +195,16 @@ fn Stone.spread_from(edit self, at: Size) {
   spot = @spots[at]
   if spot.film <= clinging_film and spot.soaked <= seep_threshold { return }
 
-  // Each share comes from what the pixel began with, so that no side is served first.
+  // Each flow comes from what the pixel began with, so that no side is served first.
   column = at % @width
-  if column > 0 { @share(spot, at, at - 1) }
-  if column + 1 < @width { @share(spot, at, at + 1) }
-  if at >= @width { @share(spot, at, at - @width) }
-  if at + @width < @spots.size { @share(spot, at, at + @width) }
+  if column > 0 { @flow(spot, at, at - 1) }
+  if column + 1 < @width { @flow(spot, at, at + 1) }
+  if at >= @width { @flow(spot, at, at - @width) }
+  if at + @width < @spots.size { @flow(spot, at, at + @width) }
 }
 
-inline fn Stone.share(edit self, source: Spot, from: Size, to: Size) {
+// Moves film and soaked water to one neighbor. `source` is what the pixel `from` began with.
+inline fn Stone.flow(edit self, source: Spot, from: Size, to: Size) {
   claim @water == old @water
 
   // Most of a stain has settled, and this is the quick way to see it.
@@ -250,5 +252,5 @@ inline fn Stone.put(edit self, at: Size, spot: Spot) {
   @water += spot.water() - before.water()
   if before.is_visibly_wet() { @wet_pixels -= 1 }
   if spot.is_visibly_wet() { @wet_pixels += 1 }
-  if spot.water() > 0 { @is_run_damp[at / run_size] = true }
+  if spot.water() > 0 { @is_strip_damp[at / strip_size] = true }
 }

@@ -84,7 +84,7 @@ test "water doesn't run off one side and onto the other" {
   for row in 0..3 { expect stone.spots[row * 30 + 29 - edge].water() == 0 }
 }
 
-test "skipping the dry runs changes nothing" (drops: List<(u8, u16)>, porosity: script.Porosity) {
+test "skipping the dry strips changes nothing" (drops: List<(u8, u16)>, porosity: script.Porosity) {
   var quick = Stone.new(37, 7, paving.lay(script.Script { width: 37, height: 7, porosity }))
   var thorough = copy quick
   for (at, amount) in drops {
@@ -92,7 +92,7 @@ test "skipping the dry runs changes nothing" (drops: List<(u8, u16)>, porosity: 
     thorough.pour(Int(at), Int(amount) * 20)
     for _ in 0..4 {
       quick.wait(1)
-      for edit is_damp in thorough.is_run_damp { is_damp = true }
+      for edit is_damp in thorough.is_strip_damp { is_damp = true }
       thorough.wait(1)
     }
   }

@@ -60,7 +60,7 @@ pub fn Title.step_at(self, frame: Size) -> Size {
   if tenths < until_specks { chosen + tenths / 10 } else { specks + tenths - until_specks }
 }
 
-// The step is the latest that isn't past the frame's share of the way through its part.
+// The step is the latest that isn't further through its part than the frame is.
 pub spec fn Title.shows(self, frame: Int, step: Int) -> Bool {
   (start, chosen, end) = (@timeline.start, @timeline.chosen, @timeline.end)
   if frame < @writing {

@@ -1,5 +1,5 @@
 #!/usr/bin/env python3
-# Judges $PROGRAM's dots by its frames, for brushes that are too wide for src/scene.tests. An
+# Judges $PROGRAM's dots by its frames, for brushes that are too wide for src/dot.tests. An
 # argument gives another brush's width.
 import itertools
 import math
@@ -12,9 +12,9 @@ FPS = 2
 LIFT = 1  # the frame at which the brush is lifted
 
 
-# Draws a level line through the stone's center, and returns the share of the middle that's
+# Draws a level line through the stone's center, and returns the fraction of the middle that's
 # visibly wet in each frame after the lift. The line has a point for each of the pressures.
-def wet_shares(brush, porosity, length, seconds, pressures=(1, 1)):
+def wet_fractions(brush, porosity, length, seconds, pressures=(1, 1)):
     width, height = 3 * brush, brush // 2 + 4
     x, y, lift = width / 2, height / 2, LIFT / FPS
     with open("script.txt", "w") as script:
@@ -42,16 +42,16 @@ def reds(name):
         return frame.read().split(b"\n", 3)[3][::3]
 
 
-def lifetime(shares):
-    return next(index for index, share in enumerate(shares) if share < 0.5)
+def lifetime(fractions):
+    return next(index for index, fraction in enumerate(fractions) if fraction < 0.5)
 
 
 widths = [int(argument) for argument in sys.argv[1:]] or [40, 100]
 for brush, porosity in itertools.product(widths, [0, 50, 100]):
-    stroke = wet_shares(brush, porosity, 3 * brush, 0.5)
+    stroke = wet_fractions(brush, porosity, 3 * brush, 0.5)
     presses = [(0, 0.1, (1, 1)), (brush / 10, 0.1, (1, 1)), (0, 0.008, (0, 1, 0))]
     for slide, seconds, pressures in presses:
-        dot = wet_shares(brush, porosity, slide, seconds, pressures)
+        dot = wet_fractions(brush, porosity, slide, seconds, pressures)
         case = f"brush {brush}, porosity {porosity}, sliding {slide}, pressures {pressures}"
         assert dot[0] >= 0.95, f"{case}: only {dot[0]:.0%} of the middle is wet"
         assert 3 * lifetime(dot) >= 2 * lifetime(stroke), f"{case}: the dot fades too soon"

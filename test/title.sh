@@ -16,7 +16,7 @@ test "$(ls title | wc -l)" -eq 242
 for number in $(seq -f %04g 72 119); do cmp title/best.ppm "title/frame-$number.ppm"; done
 cmp title/frame-0000.ppm title/frame-0239.ppm
 
-# The paving's frames are byte for byte what they were before there was a --matte.
+# This pins every byte of the frames, so it changes only if the pictures are meant to.
 test "$(cat title/frame-*.ppm | cksum)" = '385573265 373251600'
 
 # The matte lines up with it, is darker than white at just the wet pixels, and ends white.
