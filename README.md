@@ -1,53 +1,95 @@
 # Water Writing on Stone
 
-Drags a many-bristled wet brush across paving, and saves pictures of the strokes as they spread,
-pool and dry away. It also picks the moment when the most writing is visible.
+This program is for a calligrapher who writes with water on pavement, and wants pictures of her
+strokes fading for a title sequence. You give it a script that says where and when the brush moves.
+It drags a wet brush of many bristles across paving, and saves frames of the strokes as they spread,
+pool and dry away. It also picks the moment when the most writing is visible, so that your title can
+rest there.
+
+## From a script to a title
+
+Run these from the project's top. They build the program, write a script of one arching stroke, and
+make a title in which it's written in one second, held for one and fades in two:
 
     stet build
+    cat > tmp/arch.txt <<END
+    size 400 200
+    porosity 70
+    dip 0             # fill the brush, at this many seconds
+    stroke            # then a point on each line: TIME X Y PRESSURE
+      0.2  40 120 0.2
+      0.5 180  70 1
+      0.9 360 110 0.1
+    END
+    tmp/main tmp/arch.txt tmp/arch --write 1 --hold 1 --fade 2
+
+The last command prints:
+
+    frames: 96, at 24 a second
+    most visible: 3.008 s, with 10,351 wet pixels
+    title: 24 writing, 24 held, 48 fading, from 0.200 s to 22.283 s
+
+The times are on the script's clock. The water moves in steps of a 120th of a second, and each step
+is a *moment*. The *chosen moment* is the one with the most visibly wet pixels, here at 3.008 s. It
+may fall between frames, so the frame rate can't change it. The last line gives the frames in each
+part of the title, and the moments of its first and last frames.
+
+The folder `tmp/arch` now has the frames, as the PPM pictures `frame-0000.ppm` to `frame-0095.ppm`.
+It also has `best.ppm`, which is the chosen moment, and `water.csv`, which says where the water is in
+each frame. To run the command again, add `--replace`.
+
+For a larger script, with the characters for "water" and "stone", see `examples/water-stone.txt`.
+
+## Writing a script
+
+A script has settings, dips and strokes. The brush starts dry, so dip it first. Times are in seconds,
+from 0 to 86,400. X and Y are pixels from the top left, and must be on the stone. Pressure is from 0
+to 1. A stroke has at least two points, each later than the last, and strokes can't overlap in time.
+
+The brush follows a smooth curve through the points, with one limit: a move from point to point bends
+the move before or after it by no more than its own length. So a slip of a pixel never bends a line
+by more than a pixel. A curve near an edge can still leave the stone, and that part of it isn't drawn.
+
+Give a place twice to rest there, which makes a corner or a blot. A stroke that stays in one place,
+or nearly, is a dot, however quickly it's tapped. At the usual `reach` and `bristles`, a dot is as
+dark as the strokes and fades with them.
+
+These settings come before the strokes, and each may be left out:
+
+| Setting | Range | Usually | What it sets |
+|-|-|-|-|
+| `size W H` | 1 to 8192 | 960 540 | The picture, in pixels |
+| `porosity N` | 0 to 100 | 50 | Water lies in puddles at 0, and soaks in and feathers at 100 |
+| `warmth N` | 0 to 70 | 30 | In °C. Writing dries twice as fast for every 14 degrees |
+| `seed N` | 0 or more | 1 | Chooses the slabs and the brush's locks of hair |
+| `brush N` | 1 to 500 | 40 | The stroke's width at full pressure, in pixels |
+| `bristles N` | 1 to 100000 | 40 + width² / 3 | Fewer make a coarser stroke |
+| `reach N` | 1 to 1000000 | 25 widths | About how many pixels of stroke a dip lasts. Less makes streaks sooner |
+
+## Choosing the options
+
+The command is `tmp/main SCRIPT FOLDER`, with any of these options:
+
+| Option | What it does |
+|-|-|
+| `--write SECONDS`, `--hold SECONDS`, `--fade SECONDS` | Any of these makes a title, and sets the length of that part. Each is from 0 to 600 |
+| `--fps N` | This sets the frames a second, from 1 to 120. It's usually 24 |
+| `--until SECONDS` | This stops the run at that time, even if writing still shows. Only the moments until then can be chosen |
+| `--matte` | This shows the water alone, dark on white |
+| `--replace` | This first removes an earlier run's files from the folder |
+
+Without `--write`, `--hold` or `--fade`, you get a *plain run*. Its frames go at real speed from time
+0, until the last stroke and dip are past and no writing shows:
+
     tmp/main examples/water-stone.txt tmp/frames --fps 4
 
-The folder gets `frame-0000.ppm` and the frames after it, until no writing shows. `best.ppm` is the
-chosen moment, whose time is printed, and `water.csv` says where the water is in each frame. Frames'
-names have four digits or more, so from frame 10,000 on they no longer sort by name.
+At the usual 24 frames a second, that example makes 1.4 GB in about 15 seconds. Frames' names have
+four digits or more, so from frame 10,000 on they no longer sort by name.
 
-| Option | |
-|-|-|
-| `--fps N` | Frames a second, from 1 to 120. At the usual 24, the example makes 1.4 GB in about 15 seconds |
-| `--until SECONDS` | Stop then, even if writing still shows |
-| `--write SECONDS`, `--hold SECONDS`, `--fade SECONDS` | Make a title, as below. Each is from 0 to 600 |
-| `--matte` | Show the water alone, dark on white, as below |
-| `--replace` | First remove an earlier run's files from the folder. Without it, such a folder is refused |
+## Pacing a title
 
-`--replace` goes by a file's name alone, so it also removes a file of your own that's called
-`best.ppm`, `water.csv` or, like a frame, `frame-2027.ppm`. It removes the earlier run before it
-saves anything, so if the new run then fails or is stopped, you have neither whole.
-
-Even with `--replace`, a folder is refused while another run is saving in it, or if the script is in
-it under the name of a file that a run saves. A script in the output folder that's a link to a file
-elsewhere is refused too, with 2.
-
-If you move a run's folder, the run finishes there, and if you remove it, the run stops with 3. It
-never touches another folder that takes the name.
-
-It exits with 1 for a mistake in the script, with 2 for a wrong option, a script that can't be read
-or a folder that's refused, and with 3 if it can't save. A script with no stroke, or with no dip
-earlier than its last point, counts as a mistake. A script that's refused leaves the folder as it
-was.
-
-## Making a title
-
-To fit the example into ten seconds:
-
-    tmp/main examples/water-stone.txt tmp/title --write 3 --hold 2 --fade 5
-
-It prints the title's parts, and the moments of its first and last frames:
-
-    frames: 240, at 24 a second
-    most visible: 10.242 s, with 107,129 wet pixels
-    title: 72 writing, 48 held, 120 fading, from 0.200 s to 39.250 s
-
-Any of the three options makes a title. The water behaves as ever, and only the moments that the
-frames show are different. The frames are numbered straight through the three parts:
+In a title the water behaves as it does in a plain run, and only the moments that the frames show are
+different. The frames are numbered straight through the three parts:
 
 | Part | What it shows | If it's left out |
 |-|-|-|
@@ -57,17 +99,14 @@ frames show are different. The frames are numbered straight through the three pa
 
 A part's frames are its seconds times `--fps`, to the nearest whole number. `--write 0` begins on
 the chosen moment, and `--fade 0` ends on it. With `--until`, only the moments until then count, so
-the title may end with writing still on the stone. In `water.csv`, each row has the seconds and the
-amounts of the moment that its frame shows.
+the title may end with writing still on the stone.
 
 A title plays the script through once before it makes or changes the folder, so its first frame
-takes a while to appear. It's refused with 2 if its hold comes to no frames, and with 1 if nothing
-shows. Either leaves the folder as it was. Waits on dry stone add next to nothing, so your times can
-start at any hour.
+takes a while to appear. Waits on dry stone add next to nothing, so your times can start at any hour.
 
 ## Making a matte
 
-To get the water without the paving, so that you can multiply it over your own footage:
+A matte is the water without the paving, which you can multiply over your own footage:
 
     tmp/main examples/water-stone.txt tmp/matte --matte --write 3 --hold 2 --fade 5
 
@@ -81,40 +120,57 @@ earlier run like any other. The water still runs into the joints, so it's darker
 | From 6,000 units | 255, less one for every whole 250 units. So 6,000 give 231, and 10,000 give 215 |
 | 63,750 units or more | 0, black |
 
-## Writing a script
+## Reading water.csv
 
-    size 400 200
-    porosity 70
-    dip 0             # fill the brush, at this many seconds
-    stroke            # then a point on each line: TIME X Y PRESSURE
-      0.2  40 120 0.2
-      0.5 180  70 1
-      0.9 360 110 0.1
+The table has a row for each frame, with the time and the amounts of the moment that it shows. The
+arch's begins like this:
 
-X and Y are pixels from the top left, and pressure is from 0 to 1. The brush follows a smooth curve
-through the points, with one limit: a move from point to point bends the move before or after it by
-no more than its own length. So a slip of a pixel never bends a line by more than a pixel. A curve
-near an edge can still leave the stone, and that part of it isn't drawn.
+    frame,seconds,wet_pixels,dipped,brush,stone,air
+    0,0.200,0,2989530076,2989530076,0,0
+    1,0.317,1255,2989530076,2873624023,115105943,800110
 
-Give a place twice to rest there, which makes a corner or a blot. A stroke that stays in one place,
-or nearly, is a dot, however quickly it's tapped. At the usual `reach` and `bristles`, a dot is as
-dark as the strokes and fades with them. The brush starts dry, so dip it first. These settings come
-before the strokes, and each may be left out:
+| Column | What it means |
+|-|-|
+| `frame` | The number in the frame's name |
+| `seconds` | The frame's moment, on the script's clock |
+| `wet_pixels` | How many pixels are visibly wet, which means that they hold 6,000 units of water or more |
+| `dipped` | All the water that the brush has taken up so far |
+| `brush` | The water that's still in the bristles |
+| `stone` | The water that's on the stone's surface or in its pores |
+| `air` | The water that has evaporated |
 
-| Setting | Range | Usually | |
-|-|-|-|-|
-| `size W H` | 1 to 8192 | 960 540 | The picture, in pixels |
-| `porosity N` | 0 to 100 | 50 | Water lies in puddles at 0, and soaks in and feathers at 100 |
-| `warmth N` | 0 to 70 | 30 | In °C. Writing dries twice as fast for every 14 degrees |
-| `seed N` | 0 or more | 1 | Chooses the slabs and the brush's locks of hair |
-| `brush N` | 1 to 500 | 40 | The stroke's width at full pressure, in pixels |
-| `bristles N` | 1 to 100000 | 40 + width² / 3 | Fewer make a coarser stroke |
-| `reach N` | 1 to 1000000 | 25 widths | About how many pixels of stroke a dip lasts. Less makes streaks sooner |
+Water is counted in whole units, and a full brush leaves about 130,000 on each pixel. In every row,
+`dipped` is the sum of `brush`, `stone` and `air`. The last row may still have a little unseen damp on
+the stone.
+
+## Using a folder again
+
+A folder that has an earlier run's files is refused, unless you give `--replace`.
+
+`--replace` goes by a file's name alone, so it also removes a file of your own that's called
+`best.ppm`, `water.csv` or, like a frame, `frame-2027.ppm`. It removes the earlier run before it
+saves anything, so if the new run then fails or is stopped, you have neither whole.
+
+Even with `--replace`, a folder is refused while another run is saving in it, or if the script is in
+it under the name of a file that a run saves. A script in the output folder that's a link to a file
+elsewhere is refused too.
+
+If you move a run's folder, the run finishes there, and if you remove it, the run stops with exit
+code 3. It never touches another folder that takes the name.
+
+## When a run fails
+
+| Exit code | Why |
+|-|-|
+| 1 | The script has a mistake, or you asked for a title and nothing shows. A script with no stroke, or with no dip earlier than its last point, counts as a mistake |
+| 2 | An option is wrong, the script can't be read or the folder is refused. A `--hold` that comes to no frames is a wrong option |
+| 3 | The run can't save in the folder |
+
+A script or a title that's refused leaves the folder as it was.
 
 ## What's proved, and what's tested
 
-These are proved for every script. They say nothing of a run that has stopped with a panic. The
-water moves in steps of a 120th of a second, and each step is a moment.
+These rules are proved for every script. They say nothing of a run that has stopped with a panic.
 
 - **No water goes missing.** After every step, the water that was dipped equals what's in the
   bristles, on the stone and in the air. A dip fills every bristle.
@@ -154,20 +210,23 @@ water moves in steps of a 120th of a second, and each step is a moment.
 - **A run keeps to one folder.** All that it saves or removes is in the one folder that it holds
   open. That this is the folder that had the name as the run began is only tested.
 
-These are only tested too:
+The rest is only tested:
 
-- Everything that's printed or written in `water.csv`, including the chosen moment's time and count,
-  and the exit codes.
-- Refusing a wrong option, and passing on the paths, `--fps` and `--until`.
-- That the folder ends up with one run's files alone: `--replace` removes all of the earlier run's,
-  and two runs keep apart.
-- That a moment's picture has the same bytes in every run, whether it's a title or a plain one.
-- That a wait on dry stone adds next to no time.
-- Where and when the brush moves and dips, including the limit on a bend.
-- The look of the paving, and how streaks, stains and pools take shape. The stone's short cuts are
-  tested against a version that takes none.
-- That a dot or a quick tap is solid and fades with the strokes, at the usual `reach` and
-  `bristles`. On a rare glazed stone a narrow one falls a little short, as NOTES.md shows. The widest
-  dots' fading takes minutes to test, so it's in `slow/widest-dots.sh`.
+- Tests check everything that's printed or written in `water.csv`, including the chosen moment's
+  time and count, and they check the exit codes.
+- They check that a wrong option is refused, and that the paths, `--fps` and `--until` are passed on.
+- They check that the folder ends up with one run's files alone: `--replace` removes all of the
+  earlier run's, and two runs keep apart.
+- They check that a moment's picture has the same bytes in every run, whether it's a title or a plain
+  one, and that a wait on dry stone adds next to no time.
+- They check where and when the brush moves and dips, including the limit on a bend.
+- They check the look of the paving, and how streaks, stains and pools take shape. The stone's short
+  cuts are compared with a version that takes none.
+- They check that a dot or a quick tap is solid and fades with the strokes, at the usual `reach` and
+  `bristles`. On a rare glazed stone a narrow one falls a little short, as NOTES.md shows.
 
-Checked at run time: any overflow or index that the compiler couldn't rule out. It would stop the run.
+Any overflow or index that the compiler couldn't rule out is checked at run time, and would stop the
+run.
+
+To check all of this, run `stet prove --thorough` and then `stet test --thorough --scripts`. The
+widest dots' fading takes minutes to test, so run `slow/widest-dots.sh` for that.
